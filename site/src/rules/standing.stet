@@ -1,0 +1,86 @@
+// Who is certain of an award, who is certain to miss one, and who is still open. All that this file
+// knows of an applicant is the range in which their total has to end.
+
+// The lowest and the highest total that someone could still reach.
+pub data Reach { low: Int, high: Int } where low <= high
+
+pub type Standing = safe | open | out
+
+// Two totals that decide everyone's standing. Whoever can't reach `floor` is out, and whoever
+// already has more than `ceiling` is safe.
+pub data Cutoffs { floor: Int, ceiling: Int }
+
+// Enough others already have more than this applicant's best total to take every award.
+pub spec fn cannot_tie(field: [Reach], awards: Int, reach: Reach) -> Bool {
+  field.count(other => other.low > reach.high) >= awards
+}
+
+// There's an award for everyone who could match this applicant's worst total, including them.
+pub spec fn cannot_be_caught(field: [Reach], awards: Int, reach: Reach) -> Bool {
+  field.count(other => other.high >= reach.low) <= awards
+}
+
+// The value in this place, counting from 1 at the largest.
+fn nth_largest(values: [Int], place: Int) -> Int {
+  require 1 <= place <= values.size
+  claim every bar: Int {
+    (result >= bar) == (values.count(value => value >= bar) >= place)
+  }
+
+  sorted = values.sorted()
+  at = values.size - place
+  prove every bar: Int {
+    (sorted[at] >= bar) == (values.count(value => value >= bar) >= place)
+  } by {
+    count_from_sorted(values, sorted, at, bar)
+  }
+
+  sorted[at]
+}
+
+proof fn count_from_sorted(values: [Int], sorted: [Int], at: Int, bar: Int) {
+  require is_permutation(values, sorted) and 0 <= at < sorted.size
+  require every i, value in sorted {
+    if i <= at { value <= sorted[at] } else { value >= sorted[at] }
+  }
+
+  claim (sorted[at] >= bar) == (values.count(value => value >= bar) >= values.size - at)
+
+  cut = if sorted[at] >= bar { at } else { at + 1 }
+  prove sorted == sorted[..cut] + sorted[cut..]
+  count_join(sorted[..cut], sorted[cut..], value => value >= bar)
+  count_range(sorted[..cut], value => value >= bar)
+  count_range(sorted[cut..], value => value >= bar)
+}
+
+pub fn cutoffs(field: [Reach], awards: Int) -> Cutoffs {
+  require 1 <= awards < field.size
+  claim every reach: Reach {
+    (reach.high < result.floor) == cannot_tie(field, awards, reach)
+  }
+
+  claim every reach: Reach {
+    (reach.low > result.ceiling) == cannot_be_caught(field, awards, reach)
+  }
+
+  Cutoffs {
+    floor: nth_largest(field.map(reach => reach.low), awards),
+    ceiling: nth_largest(field.map(reach => reach.high), awards + 1),
+  }
+}
+
+fn Cutoffs.judge(self, reach: Reach) -> Standing {
+  if reach.high < @floor { :out } else if reach.low > @ceiling { :safe } else { :open }
+}
+
+pub fn standings(field: [Reach], awards: Int) -> List<Standing> {
+  require 1 <= awards < field.size
+  claim result.size == field.size
+  claim every who, reach in field { (result[who] == :out) == cannot_tie(field, awards, reach) }
+  claim every who, reach in field {
+    (result[who] == :safe) == cannot_be_caught(field, awards, reach)
+  }
+
+  lines = cutoffs(field, awards)
+  field.map(reach => lines.judge(reach))
+}
