@@ -82,10 +82,14 @@ pub fn Scores.set(edit self, cell: Cell, mark: Mark?) {
 }
 
 pub spec fn total_with_zeros(scales: [Scale], row: [Mark?]) -> Int {
+  require row.size == scales.size
+
   range_list(0, scales.size).sum(at => scales[at].weight * (row[at] else 0))
 }
 
 pub spec fn total_with_full_marks(scales: [Scale], row: [Mark?]) -> Int {
+  require row.size == scales.size
+
   range_list(0, scales.size).sum(at => scales[at].weight * (row[at] else scales[at].full_marks))
 }
 
