@@ -1,0 +1,68 @@
+// Which answer to read next. A round is one question, read across everyone who is still open.
+import random
+import ./scores { Cell, Scores }
+import ./standing { Standing }
+
+// The questions in the order they're read. Those worth the most points come first, since they
+// narrow the ranges fastest.
+pub fn order(scores: Scores) -> List<Size> {
+  claim every question in 0..scores.scales.size { result.has(question) }
+  claim every question in result { question < scores.scales.size }
+
+  var questions = List<Size>()
+  for question in 0..scores.scales.size { questions.push(question) }
+
+  questions.sorted_by(question => -scores.scales[question].most_points())
+}
+
+pub spec fn needs_reading(scores: Scores, cell: Cell) -> Bool {
+  scores.has(cell) and scores.mark(cell) is none and scores.standings()[cell.applicant] == :open
+}
+
+// The applicants whose answer to this question still has to be read.
+fn waiting(scores: Scores, standings: [Standing], question: Size) -> List<Size> {
+  require standings.size == scores.marks.size and question < scores.scales.size
+  claim every who: Size {
+    result.has(who)
+      == (who < standings.size and standings[who] == :open and scores.marks[who][question] is none)
+  }
+
+  var found = List<Size>()
+  for who, row in scores.marks {
+    if standings[who] == :open and row[question] is none { found.push(who) }
+  }
+
+  found
+}
+
+// Each answer draws a lot, and the lowest is read first. That shuffles each round differently, and
+// keeps its order through a reload or a correction.
+fn lot(seed: u32, cell: Cell) -> u64 {
+  var generator = random.stream(i128(seed) + (i128(cell.question) << 32), cell.applicant)
+  generator.next()
+}
+
+pub fn next_answer(scores: Scores, seed: u32) -> Cell? {
+  claim if result is some(cell) { needs_reading(scores, cell) }
+  claim if result is none {
+    every cell: Cell { not needs_reading(scores, cell) }
+  }
+
+  standings = scores.standings()
+  for question in order(scores) {
+    first = waiting(scores, standings, question)
+      .min_by(applicant => lot(seed, Cell { applicant, question }))
+    if first is some(applicant) { return Cell { applicant, question } }
+  }
+
+  none
+}
+
+// What has become of a number of answers.
+pub data Tally { read: Int, waiting: Int, skipped: Int }
+
+pub fn tally(scores: Scores, standings: [Standing], question: Size) -> Tally {
+  read = scores.marks.count(row => row[question] is not none)
+  to_read = waiting(scores, standings, question).size
+  Tally { read, waiting: to_read, skipped: scores.marks.size - read - to_read }
+}
