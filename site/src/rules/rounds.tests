@@ -9,10 +9,12 @@ const light_then_heavy: List<Scale> = [
 fn read_through(edit scores: Scores, seed: u32, mark_for: fn(Cell) -> Mark) -> List<Cell> {
   var asked = List<Cell>()
   while next_answer(scores, seed) is some(cell) {
+    expect not scores.is_reading_over()
     scores.set(cell, mark_for(cell))
     asked.push(cell)
   }
 
+  expect scores.is_reading_over()
   asked
 }
 

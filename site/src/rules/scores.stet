@@ -126,3 +126,18 @@ pub fn Scores.standings(self) -> List<Standing> { standing.standings(@field(), @
 pub fn Scores.cutoffs(self) -> Cutoffs { standing.cutoffs(@field(), @awards) }
 
 pub fn Scores.most_points(self) -> Int { @scales.sum(scale => scale.most_points()) }
+
+// Whether everyone who's still open has been read in full.
+pub fn Scores.is_reading_over(self) -> Bool {
+  claim result == every who, row in @marks {
+    if @standings()[who] == :open {
+      every mark in row { mark is not none }
+    }
+  }
+
+  for who, place in @standings() {
+    if place == :open and @marks[who].any(mark => mark is none) { return false }
+  }
+
+  true
+}

@@ -23,6 +23,7 @@ pub spec fn cannot_be_caught(field: [Reach], awards: Int, reach: Reach) -> Bool 
 // The value in this place, counting from 1 at the largest.
 fn nth_largest(values: [Int], place: Int) -> Int {
   require 1 <= place <= values.size
+  claim values.count(value => value > result) < place <= values.count(value => value >= result)
   claim every bar: Int {
     (result >= bar) == (values.count(value => value >= bar) >= place)
   }
@@ -35,6 +36,8 @@ fn nth_largest(values: [Int], place: Int) -> Int {
     count_from_sorted(values, sorted, at, bar)
   }
 
+  proof count_from_sorted(values, sorted, at, sorted[at])
+  proof count_from_sorted(values, sorted, at, sorted[at] + 1)
   sorted[at]
 }
 
@@ -55,6 +58,8 @@ proof fn count_from_sorted(values: [Int], sorted: [Int], at: Int, bar: Int) {
 
 pub fn cutoffs(field: [Reach], awards: Int) -> Cutoffs {
   require 1 <= awards < field.size
+  claim field.count(reach => reach.low >= result.floor) >= awards
+  claim field.count(reach => reach.high > result.ceiling) <= awards
   claim every reach: Reach {
     (reach.high < result.floor) == cannot_tie(field, awards, reach)
   }
@@ -63,10 +68,9 @@ pub fn cutoffs(field: [Reach], awards: Int) -> Cutoffs {
     (reach.low > result.ceiling) == cannot_be_caught(field, awards, reach)
   }
 
-  Cutoffs {
-    floor: nth_largest(field.map(reach => reach.low), awards),
-    ceiling: nth_largest(field.map(reach => reach.high), awards + 1),
-  }
+  floor = nth_largest(field.map(reach => reach.low), awards)
+  ceiling = nth_largest(field.map(reach => reach.high), awards + 1)
+  Cutoffs { floor, ceiling }
 }
 
 fn Cutoffs.judge(self, reach: Reach) -> Standing {
