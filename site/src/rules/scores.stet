@@ -3,6 +3,8 @@
 import json { Json }
 import ./standing { Cutoffs, Reach, Standing }
 
+// These limits are far beyond any real guide. With them, it's proved that no total can overflow.
+pub const max_questions = 1000
 pub const max_weight = 1000
 pub const max_full_marks = 100
 
@@ -24,7 +26,7 @@ pub type Scores {
   pub readonly awards: Int,
   pub readonly marks: List<List<Mark?>>,
 }
-  claim 1 <= @awards < @marks.size
+  claim 1 <= @awards < @marks.size and @scales.size <= max_questions
   // allow(slow-guard): the two loops look at each mark once.
   claim every row in @marks { is_on_scale(@scales, row) }
 
@@ -44,7 +46,7 @@ pub fn is_on_scale(scales: [Scale], row: [Mark?]) -> Bool {
 }
 
 pub fn Scores.new(scales: [Scale], applicants: Size, awards: Int) -> Scores {
-  require 1 <= awards < applicants
+  require 1 <= awards < applicants and scales.size <= max_questions
   claim result.scales == scales and result.awards == awards and result.marks.size == applicants
   claim every row in result.marks {
     every mark in row { mark is none }
@@ -94,7 +96,7 @@ pub spec fn total_with_full_marks(scales: [Scale], row: [Mark?]) -> Int {
 }
 
 fn reach_of(scales: [Scale], row: [Mark?]) -> Reach {
-  require row.size == scales.size
+  require row.size == scales.size and scales.size <= max_questions
   claim result.low == total_with_zeros(scales, row)
   claim result.high == total_with_full_marks(scales, row)
 

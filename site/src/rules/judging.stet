@@ -1,0 +1,137 @@
+// Everything that the reader has decided: the marks, in an order that Undo can go back through, and
+// their picks from a tie at the cutoff.
+import json { Json }
+import ./scores { Cell, Mark, Scores }
+import ./standing { Standing }
+import ./ties
+
+// A mark was given or changed, and `before` is what the answer had until then.
+pub data Entry is Json { cell: Cell, before: Mark? }
+
+pub type Stage = reading | tie | decided
+
+pub type Judging {
+  pub readonly scores: Scores,
+  pub readonly history: List<Entry> = [],
+  pub readonly picks: List<Size> = [],
+}
+  claim every entry in @history { @scores.allows(entry.cell, entry.before) }
+  claim @picks.is_empty() or can_pick_all(@scores, @picks)
+
+pub Judging is Json
+
+pub fn Judging.new(take scores: Scores) -> Judging { Judging { scores } }
+
+pub fn awards_left(scores: Scores) -> Int {
+  scores.awards - scores.standings().count(it => it == :safe)
+}
+
+fn can_pick_all(scores: Scores, picks: [Size]) -> Bool {
+  standings = scores.standings()
+  scores.is_reading_over()
+    and picks.size <= awards_left(scores)
+    and picks.all(who => standings.get(who) == :open and picks.count(other => other == who) == 1)
+}
+
+pub fn Judging.stage(self) -> Stage {
+  if not @scores.is_reading_over() { return :reading }
+  if @picks.size < awards_left(@scores) { :tie } else { :decided }
+}
+
+// Gives or corrects a mark. One that's off the question's scale is ignored.
+pub fn Judging.give(edit self, cell: Cell, mark: Mark) {
+  claim has_only_changed(old @scores, @scores, cell)
+  claim if (old @scores).allows(cell, mark) {
+    @scores.mark(cell) == mark
+  } else {
+    identical(self, old self)
+  }
+
+  if not @scores.allows(cell, mark) or @scores.mark(cell) == mark { return }
+  @history.push(Entry { cell, before: @scores.mark(cell) })
+  @set(cell, mark)
+}
+
+// Takes back the latest mark or correction.
+pub fn Judging.undo(edit self) {
+  claim if (old @history).last() is some(entry) {
+    has_only_changed(old @scores, @scores, entry.cell) and @scores.mark(entry.cell) == entry.before
+  } else {
+    identical(self, old self)
+  }
+
+  entry = @history.pop() else return
+  @set(entry.cell, entry.before)
+}
+
+pub spec fn has_only_changed(before: Scores, after: Scores, cell: Cell) -> Bool {
+  after.scales == before.scales
+    and after.awards == before.awards
+    and after.marks.size == before.marks.size
+    and every other: Cell {
+      if before.has(other) and other != cell { after.mark(other) == before.mark(other) }
+    }
+}
+
+// Picks were made from one particular tie, so they go if a mark changes anyone's standing.
+fn Judging.set(edit self, cell: Cell, mark: Mark?) {
+  require @scores.allows(cell, mark)
+
+  picks = replace(edit @picks, [])
+  before = @scores.standings()
+  @scores.set(cell, mark)
+  if @scores.standings() == before and can_pick_all(@scores, picks) { @picks = picks }
+}
+
+// Gives one of the awards that are left to someone in the tie. Any other pick is ignored.
+pub fn Judging.pick(edit self, who: Size) {
+  claim identical(@scores, old @scores)
+  spec is_allowed = (old self).stage() == :tie
+    and (old @scores).standings().get(who) == :open
+    and not (old @picks).has(who)
+  claim @picks == if is_allowed { old @picks + [who] } else { old @picks }
+
+  picks = @picks + [who]
+  if can_pick_all(@scores, picks) { @picks = picks }
+}
+
+pub fn Judging.unpick(edit self, who: Size) {
+  claim identical(@scores, old @scores)
+  claim @picks == (old @picks).filter(other => other != who)
+
+  @picks.retain(other => other != who)
+}
+
+// The winners so far. Nobody in a tie is among them unless the reader has picked them.
+pub fn Judging.winners(self) -> List<Size> {
+  claim every who: Size {
+    result.has(who) == (@scores.standings().get(who) == :safe or @picks.has(who))
+  }
+
+  claim result.size <= @scores.awards
+  claim if @stage() == :decided { result.size == @scores.awards }
+
+  proof ties.awards_add_up(@scores)
+  with_standing(@scores.standings(), :safe) + @picks
+}
+
+// Those who are tied at the cutoff, whether or not they've been picked.
+pub fn Judging.tied(self) -> List<Size> {
+  claim every who: Size {
+    result.has(who) == (@scores.is_reading_over() and @scores.standings().get(who) == :open)
+  }
+
+  if @scores.is_reading_over() { with_standing(@scores.standings(), :open) } else { [] }
+}
+
+fn with_standing(standings: [Standing], wanted: Standing) -> List<Size> {
+  claim every who: Size { result.has(who) == (standings.get(who) == wanted) }
+  claim result.size == standings.count(it => it == wanted)
+
+  var found = List<Size>()
+  for who, place in standings {
+    if place == wanted { found.push(who) }
+  }
+
+  found
+}
