@@ -1,0 +1,70 @@
+// Reads a scoring guide. Each row has a question, its weight, its full marks and what to look for.
+import ../rules/scores { FullMarks, Scale, Weight }
+import ./sheet { Problem, Row }
+
+pub data Criterion { title: Text, scale: Scale, guidance: Text }
+
+pub fn read(text: Str) -> List<Criterion> fails Problem {
+  var rows = sheet.rows(text)
+  var is_weight_first = true
+  if rows.first() is some(first) and is_header(first) {
+    is_weight_first = not first.cell(2).lower_ascii().contains("weight")
+      or first.cell(1).lower_ascii().contains("weight")
+    _ = rows.remove(0)
+  }
+
+  if not (1 <= rows.size <= scores.max_questions) {
+    fail Problem { message: "The guide needs from 1 to {scores.max_questions} questions." }
+  }
+
+  var criteria = List<Criterion>()
+  for edit row in rows {
+    if row.cells.size < 3 or row.cell(0).is_empty() {
+      fail Problem {
+        message: "Row {row.number} needs a question, a weight and its full marks, as in “Need | 3 | 5”.",
+      }
+    }
+
+    if criteria.any(other => sheet.is_same_heading(other.title, row.cell(0))) {
+      fail Problem { message: "“{row.cell(0)}” is in the guide twice." }
+    }
+
+    if not is_weight_first { row.cells.swap(1, 2) }
+    criteria.push(read_criterion(row, sheet.separator(text) == ','))
+  }
+
+  criteria
+}
+
+fn is_header(row: Row) -> Bool {
+  [row.cell(1), row.cell(2)].all(cell => cell.bytes.first() is some(first) and not first.is_digit())
+}
+
+fn read_criterion(row: Row, is_split_at_commas: Bool) -> Criterion fails Problem {
+  title = row.cell(0)
+  weight = read_weight(row.cell(1)) else fail Problem {
+    message: "The weight of “{title}” has to be a whole number from 1 to {scores.max_weight}. For 0.25, write 25, and scale the others to match.",
+  }
+
+  full_marks = read_full_marks(row.cell(2)) else fail Problem {
+    message: "Full marks for “{title}” have to be a whole number from 1 to {scores.max_full_marks}.",
+  }
+
+  // Later cells are lines of guidance, unless they're the pieces of a sentence with commas in it.
+  guidance = row.cells[3..]
+    .filter(cell => not cell.is_empty())
+    .join(if is_split_at_commas { ", " } else { "\n" })
+  Criterion { title, scale: Scale { weight, full_marks }, guidance }
+}
+
+fn read_weight(text: Str) -> Weight? {
+  Weight.of(try (text.strip_suffix("%") else text).trim().to_int())
+}
+
+fn read_full_marks(text: Str) -> FullMarks? { FullMarks.of(try text.to_int()) }
+
+// A guide to start from, in which all of these questions count the same.
+pub fn draft(headings: [Text]) -> Text {
+  lines = headings.map(heading => "{sheet.plain_heading(heading)} | 1 | 5 |")
+  "Question | Weight | Out of | What to look for\n{lines.join("\n")}"
+}

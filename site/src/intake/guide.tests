@@ -1,0 +1,37 @@
+fn summary(text: Str) -> List<Text> {
+  criteria = read(text) catch e { return [e.message] }
+  criteria.map(it => "{it.title}: {it.scale.weight} × {it.scale.full_marks} [{it.guidance}]")
+}
+
+test "a guide can be pasted or typed, with or without a header" {
+  expect summary("Question\tWeight\tOut of\nNeed\t3\t5\tA real gap\n\nPlan\t40%\t10")
+    == ["Need: 3 × 5 [A real gap]", "Plan: 40 × 10 []"]
+  expect summary("Need, 3, 5, Costs, income and savings")
+    == ["Need: 3 × 5 [Costs, income and savings]"]
+  expect summary("Why us, and why now? | 3 | 5 | One | Two")
+    == ["Why us, and why now?: 3 × 5 [One\nTwo]"]
+}
+
+test "a header can put the full marks before the weight" {
+  expect summary("Question,Max,Weight\nNeed,5,3") == ["Need: 3 × 5 []"]
+}
+
+test "a number that isn't whole is refused, and never rounded" {
+  weight = each("0.5", "2.0", "0", "-1", "1001", "three", "")
+  expect summary("Need | {weight} | 5")[0]
+    .starts_with("The weight of “Need” has to be a whole number")
+}
+
+test "other mistakes are named" {
+  expect summary("Need | 3 | 0")
+    == ["Full marks for “Need” have to be a whole number from 1 to 100."]
+  expect summary("Need | 3 | 5\nneed | 1 | 5") == ["“need” is in the guide twice."]
+  expect summary("Need | 3 | 5\nPlan | 3")[0].starts_with("Row 2 needs a question, a weight")
+  expect summary("Question | Weight | Out of") == ["The guide needs from 1 to 1000 questions."]
+  expect summary("Need,3,5\n\"Plan,1,5") == ["Line 2 can't be read, because a quote isn't closed."]
+}
+
+test "a draft reads back, even if a heading has a bar or a line break" {
+  expect summary(draft(["Need", "Work | study\nplans"]))
+    == ["Need: 1 × 5 []", "Work study plans: 1 × 5 []"]
+}

@@ -1,0 +1,44 @@
+// Cells that were copied from a spreadsheet, saved as CSV, or typed with bars between them.
+import csv
+import text_search
+import unicode
+
+// Something that the reader has to mend, in a sentence that says how.
+pub data Problem { message: Text }
+
+// `number` is the one that a spreadsheet shows beside the row.
+pub data Row { number: Int, cells: List<Text> }
+
+pub fn Row.cell(self, column: Size) -> Str { @cells.get(column) else "" }
+
+pub fn separator(text: Str) -> csv.Separator {
+  (first_line, _) = text.trim().cut('\n')
+  if first_line.has('\t') { return '\t' }
+  if first_line.contains(" | ") { '|' } else { csv.guess_separator(text) }
+}
+
+// The rows that have anything in them, with their cells trimmed.
+pub fn rows(text: Str) -> List<Row> fails Problem {
+  between = separator(text)
+
+  // On the clipboard, a spreadsheet leaves the quotes in a cell of one line as they were typed.
+  repaired = csv.repair(text, between, csv.Leniency { quotes: :allow_stray })
+  var reader = csv.reader(repaired, between), found = List<Row>()
+  loop {
+    has_row = reader.next() catch e {
+      fail Problem { message: "Line {e.line} can't be read, because {e.kind.message()}." }
+    }
+    if not has_row { return found }
+    cells: List<Text> = reader.row.map(cell => unicode.trim(cell))
+    if cells.any(cell => not cell.is_empty()) { found.push(Row { number: reader.row_number, cells }) }
+  }
+}
+
+// A heading as it can be written in a guide, on one line and with no bars.
+pub fn plain_heading(heading: Str) -> Text {
+  heading.replace("|", " ").words().list().join(" ")
+}
+
+pub fn is_same_heading(a: Str, b: Str) -> Bool {
+  text_search.equals_no_case(plain_heading(a), plain_heading(b))
+}
