@@ -28,16 +28,17 @@ pub fn rows(text: Str) -> List<Row> fails Problem {
     has_row = reader.next() catch e {
       fail Problem { message: "Line {e.line} can't be read, because {e.kind.message()}." }
     }
+
     if not has_row { return found }
     cells: List<Text> = reader.row.map(cell => unicode.trim(cell))
-    if cells.any(cell => not cell.is_empty()) { found.push(Row { number: reader.row_number, cells }) }
+    if cells.any(cell => not cell.is_empty()) {
+      found.push(Row { number: reader.row_number, cells })
+    }
   }
 }
 
 // A heading as it can be written in a guide, on one line and with no bars.
-pub fn plain_heading(heading: Str) -> Text {
-  heading.replace("|", " ").words().list().join(" ")
-}
+pub fn plain_heading(heading: Str) -> Text { heading.replace("|", " ").words().list().join(" ") }
 
 pub fn is_same_heading(a: Str, b: Str) -> Bool {
   text_search.equals_no_case(plain_heading(a), plain_heading(b))

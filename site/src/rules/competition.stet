@@ -1,0 +1,90 @@
+// The applications together with their judging. Names and answers are private to this file, so the
+// rest of the page can't show a name too early.
+import json { Json }
+import random
+import ./judging { Judging }
+import ./masking
+import ./rounds
+import ./scores { Cell, Mark, Scale, Scores }
+
+pub data Question is Json { title: Text, guidance: Text }
+
+// `row` is where they were in the pasted sheet, which tells apart two people with the same name.
+pub data Person is Json { name: Text, row: Int }
+
+pub data Application is Json { person: Person, answers: List<Text> }
+
+// All that's needed to begin.
+pub data Plan {
+  questions: List<Question>,
+  scales: List<Scale>,
+  applications: List<Application>,
+  awards: Int,
+}
+
+pub type Competition {
+  pub readonly questions: List<Question>,
+  pub readonly judging: Judging,
+  pub readonly shows_names: Bool = false,
+  pub readonly is_sample: Bool = false,
+  applications: List<Application>,
+  seed: u32,
+}
+  claim @questions.size == @judging.scores.scales.size
+  claim @applications.size == @judging.scores.marks.size
+  claim every application in @applications { application.answers.size == @questions.size }
+  claim not @shows_names or @judging.stage() == :decided
+
+pub Competition is Json
+
+// The applicants are shuffled, so that their numbers say nothing about the order of the sheet.
+pub fn Competition.new(take plan: Plan, seed: u32, is_sample: Bool = false) -> Competition {
+  require 1 <= plan.awards < plan.applications.size
+  require plan.questions.size == plan.scales.size and plan.scales.size <= scores.max_questions
+  require plan.applications.all(application => application.answers.size == plan.questions.size)
+
+  var applications = plan.applications, generator = random.stream(seed, -1)
+  generator.shuffle(edit applications)
+  unread = Judging(Scores(plan.scales, applications.size, plan.awards))
+  Competition { questions: plan.questions, judging: unread, is_sample, applications, seed }
+}
+
+// Everything that the reader can do.
+pub type Move = give(Cell, Mark) | undo | pick(Size) | unpick(Size) | show_names | hide_names
+
+// A move that unsettles the awards hides the names again.
+pub fn Competition.apply(edit self, move: Move) {
+  claim if @shows_names { old @shows_names or move == :show_names }
+
+  var wants_names = replace(edit @shows_names, false)
+  match move {
+    :give(cell, mark) => @judging.give(cell, mark)
+    :undo => @judging.undo()
+    :pick(who) => @judging.pick(who)
+    :unpick(who) => @judging.unpick(who)
+    :show_names => wants_names = true
+    :hide_names => wants_names = false
+  }
+
+  @shows_names = wants_names and @judging.stage() == :decided
+}
+
+pub fn Competition.next_answer(self) -> Cell? { rounds.next_answer(@judging.scores, @seed) }
+
+pub fn Competition.person(self, who: Size) -> Person? {
+  claim (result is not none) == @shows_names
+  claim if result is not none { @judging.stage() == :decided }
+
+  if @shows_names { @applications[who].person } else { none }
+}
+
+pub fn Competition.answer(self, cell: Cell) -> Text {
+  application = @applications[cell.applicant]
+  text = application.answers[cell.question]
+  if @shows_names { text } else { masking.hide_name(text, application.person.name) }
+}
+
+// The number that an applicant goes by while the names are hidden.
+pub fn code(who: Size) -> Text { "No. {(who + 1).zero_pad(3)}" }
+
+pub fn Competition.label(self, who: Size) -> Text { @person(who)?.name else code(who) }

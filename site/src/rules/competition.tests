@@ -1,0 +1,57 @@
+fn three_for_one_award(seed: u32) -> Competition {
+  applications = ["Ada", "Ben", "Cleo"].map(name => Application {
+    person: Person { name, row: 2 },
+    answers: ["I am {name}."],
+  })
+
+  plan = Plan {
+    questions: [Question { title: "Who are you?", guidance: "" }],
+    scales: [Scale { weight: 1, full_marks: 5 }],
+    applications,
+    awards: 1,
+  }
+
+  Competition(plan, seed)
+}
+
+fn answer_of(applicant: Size) -> Cell { Cell { applicant, question: 0 } }
+
+fn judged(marks: [Mark], seed: u32 = 1) -> Competition {
+  var competition = three_for_one_award(seed)
+  for who, mark in marks { competition.apply(:give(answer_of(who), mark)) }
+
+  competition.apply(:show_names)
+  competition
+}
+
+test "names stay hidden during the reading, and during a tie" {
+  for competition in [judged([4, 2]), judged([4, 4, 1])] {
+    expect competition.label(0) == "No. 001"
+      and competition.answer(answer_of(0)) == "I am [hidden]."
+  }
+}
+
+test "each name stays with its own answer through the shuffle" (seed: u32) {
+  competition = judged([4, 2, 1], seed: seed)
+  names = List.filled_by(3, who => competition.label(who))
+  expect names.sorted() == ["Ada", "Ben", "Cleo"]
+  for who, name in names { expect competition.answer(answer_of(who)) == "I am {name}." }
+}
+
+test "anyone can be the first applicant" {
+  firsts = List.filled_by(20, seed => judged([4, 2, 1], seed: u32(seed)).label(0))
+  expect Set.of(firsts).size == 3
+}
+
+test "names are hidden again only by a correction that unsettles the awards" {
+  var competition = judged([4, 2, 1])
+  competition.apply(:give(answer_of(1), 3))
+  expect competition.shows_names
+  competition.apply(:give(answer_of(1), 4))
+  expect not competition.shows_names
+}
+
+test "a competition reads back as it was saved" {
+  competition = judged([4, 2, 1])
+  expect json.try_decode<Competition>(json.encode(competition)) == competition
+}
