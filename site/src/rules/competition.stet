@@ -87,4 +87,7 @@ pub fn Competition.answer(self, cell: Cell) -> Text {
 // The number that an applicant goes by while the names are hidden.
 pub fn code(who: Size) -> Text { "No. {(who + 1).zero_pad(3)}" }
 
-pub fn Competition.label(self, who: Size) -> Text { @person(who)?.name else code(who) }
+pub fn Competition.label(self, who: Size) -> Text {
+  person = @person(who) else return code(who)
+  if person.name.is_empty() { "No name (row {person.row})" } else { person.name }
+}

@@ -1,0 +1,124 @@
+// Reads the sheet of answers, and matches its columns to the guide's questions by their headings.
+import ../rules/competition { Application, Person, Plan, Question }
+import ./guide { Criterion }
+import ./sheet { Problem, Row }
+
+const name_headings: List<Text> = [
+  "name", "full name", "your name", "applicant", "applicant name", "first name", "given name",
+  "middle name", "last name", "family name", "surname",
+]
+
+const contact_headings: List<Text> = [
+  "timestamp", "id", "email", "e-mail", "email address", "phone", "phone number", "address",
+]
+
+pub data Answers { headings: List<Text>, rows: List<Row> }
+
+pub fn read(text: Str) -> Answers fails Problem {
+  var rows = sheet.rows(text)
+  if rows.size < 2 {
+    fail Problem {
+      message: "There has to be a row of headings, and then a row for each applicant.",
+    }
+  }
+
+  // A row of the wrong length means that an answer was split, and may be under the wrong question.
+  headings = rows.remove(0).cells
+  if rows.first_where(row => row.cells.size != headings.size) is some(row) {
+    fail Problem {
+      message: "Row {row.number} has {row.cells.size.with_noun("cell", "cells")}, but there are {headings.size} headings. Copying straight from the spreadsheet keeps each answer in one piece.",
+    }
+  }
+
+  Answers { headings, rows }
+}
+
+fn is_among(heading: Str, others: [Text]) -> Bool {
+  others.any(other => sheet.is_same_heading(other, heading))
+}
+
+fn Answers.columns_where(self, is_wanted: fn(Str) -> Bool) -> List<Size> {
+  var found = List<Size>()
+  for column, heading in @headings {
+    if is_wanted(heading) { found.push(column) }
+  }
+
+  found
+}
+
+// Those with a usual heading for a name, or else the likeliest column that isn't scored.
+fn Answers.name_columns(self, scored: [Text]) -> List<Size> {
+  usual = @columns_where(heading => is_among(heading, name_headings))
+  if not usual.is_empty() { return usual }
+  unscored = @columns_where(heading => not is_among(heading, scored))
+  named = unscored.first_where(column => @headings[column].lower_ascii().contains("name"))
+  [named else unscored.first() else return []]
+}
+
+// The headings that look like questions, for a first draft of the guide.
+pub fn Answers.likely_questions(self) -> List<Text> {
+  names = @name_columns([]).map(column => @headings[column])
+  @headings.filter(
+    heading => not heading.is_empty() and not is_among(heading, names + contact_headings)
+  )
+}
+
+fn Answers.column_for(self, title: Str) -> Size fails Problem {
+  if is_among(title, name_headings) {
+    fail Problem {
+      message: "“{title}” can't be scored, since names stay hidden. Take it out of the guide.",
+    }
+  }
+
+  match @columns_where(heading => sheet.is_same_heading(heading, title)) {
+    [column] => column
+    [] => fail Problem {
+      message: "The guide has “{title}”, but the answers have no column with that heading.",
+    }
+    else => fail Problem { message: "The answers have more than one column headed “{title}”." }
+  }
+}
+
+// A plan, and the headings of the columns that aren't scored, for the reader to check.
+pub data Matched { plan: Plan, names_from: List<Text>, left_out: List<Text> }
+
+pub fn Answers.match_to(self, criteria: [Criterion], awards: Int) -> Matched fails Problem {
+  claim if succeeds { 1 <= result.plan.awards < result.plan.applications.size }
+
+  scored = criteria.map(criterion => @column_for(criterion.title))
+  names = @name_columns(criteria.map(criterion => criterion.title))
+  if names.is_empty() {
+    fail Problem { message: "The answers need a column headed “Name”." }
+  }
+
+  if awards < 1 {
+    fail Problem { message: "There has to be at least one award." }
+  }
+
+  if awards >= @rows.size {
+    fail Problem { message: "There's an award for every applicant, so there's nothing to score." }
+  }
+
+  plan = Plan {
+    questions: criteria.map(it => Question { title: it.title, guidance: it.guidance }),
+    scales: criteria.map(it => it.scale),
+    applications: @rows.map(row => application(row, names, scored)),
+    awards,
+  }
+
+  unused = @columns_where(heading => not heading.is_empty())
+    .filter(column => not scored.has(column) and not names.has(column))
+  Matched {
+    plan,
+    names_from: names.map(column => @headings[column]),
+    left_out: unused.map(column => @headings[column]),
+  }
+}
+
+fn application(row: Row, names: [Size], scored: [Size]) -> Application {
+  name = names.map(column => row.cell(column)).filter(part => not part.is_empty()).join(" ")
+  Application {
+    person: Person { name, row: row.number },
+    answers: scored.map(column => row.cell(column)),
+  }
+}

@@ -1,0 +1,57 @@
+const two_questions = "Plan | 2 | 5\nNeed | 3 | 4"
+
+fn matched(text: Str, awards: Int = 1) -> Matched {
+  read(text).match_to(guide.read(two_questions), awards)
+}
+
+fn problem(text: Str, awards: Int = 1) -> Text {
+  _ = matched(text, awards: awards) catch e { return e.message }
+  "none"
+}
+
+test "columns are matched by heading, and the others are left out" {
+  found = matched(
+    "Email,First name,Last name,NEED,Plan\na@b.c,Ada,Lee,Rent,\"Law, then\nwork\"\n,,,,\n,Ben,,,Art"
+  )
+  expect found.names_from == ["First name", "Last name"] and found.left_out == ["Email"]
+  expect found.plan.applications == [
+    Application {
+      person: Person { name: "Ada Lee", row: 2 },
+      answers: ["Law, then\nwork", "Rent"],
+    },
+    Application { person: Person { name: "Ben", row: 4 }, answers: ["Art", ""] },
+  ]
+}
+
+test "cells from the clipboard keep their commas and quotes" {
+  found =
+    matched("Name\tPlan\tNeed\r\nAda\t\"Go\" they said, so I did\tA 5\" gap\r\nBen\tArt\t\r\n")
+  expect found.plan.applications.map(it => it.answers)
+    == [["\"Go\" they said, so I did", "A 5\" gap"], ["Art", ""]]
+}
+
+test "an unusual heading for the names is found" {
+  expect matched("Sent,What's your name?,Plan,Need\n1,Ada,a,b\n2,Ben,c,d").names_from
+    == ["What's your name?"]
+  expect matched("Plan,Nombre,Need\na,Ada,b\nc,Ben,d").names_from == ["Nombre"]
+}
+
+test "names and contact details aren't offered as questions" {
+  expect read("Timestamp,Name,Email,Plan,Need\n1,Ada,a@b.c,a,b").likely_questions()
+    == ["Plan", "Need"]
+}
+
+test "a sheet that doesn't fit is refused, with the reason" {
+  expect problem("Name,Plan,Need").starts_with("There has to be a row of headings")
+  expect problem("Name,Plan,Need\nAda,Law, then work,Rent")
+    .starts_with("Row 2 has 4 cells, but there are 3")
+  expect problem("Name,Plan,Need\nAda,Law,Rent\nand food").starts_with("Row 3 has 1 cell,")
+  expect problem("Name,Plan\nAda,a\nBen,b").starts_with("The guide has “Need”, but")
+  expect problem("Name,Plan,Plan,Need\nAda,a,b,c").ends_with("more than one column headed “Plan”.")
+  expect problem("Plan,Need\na,b\nc,d") == "The answers need a column headed “Name”."
+  expect problem("Name,Plan,Need\nAda,a,b\nBen,c,d", awards: 2).ends_with("nothing to score.")
+  expect problem("Name,Plan,Need\nAda,a,b\nBen,c,d", awards: 0).ends_with("at least one award.")
+  expect read("Name,Plan\nAda,a\nBen,b").match_to(guide.read("name | 1 | 5"), 1) fails Problem {
+    ..,
+  }
+}
