@@ -57,10 +57,8 @@ fn Answers.name_columns(self, scored: [Text]) -> List<Size> {
 
 // The headings that look like questions, for a first draft of the guide.
 pub fn Answers.likely_questions(self) -> List<Text> {
-  names = @name_columns([]).map(column => @headings[column])
-  @headings.filter(
-    heading => not heading.is_empty() and not is_among(heading, names + contact_headings)
-  )
+  personal = @name_columns([]).map(column => @headings[column]) + contact_headings
+  @headings.filter(heading => not heading.is_empty() and not is_among(heading, personal))
 }
 
 fn Answers.column_for(self, title: Str) -> Size fails Problem {

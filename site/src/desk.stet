@@ -1,0 +1,28 @@
+// The competition that's being judged. It's saved in the browser at each move.
+import page
+import storage
+import ./rules/competition { Competition, Move }
+
+// Applications can outgrow a storage slot, so they're kept as a record. Each competition has a new
+// key, so that it's never saved over one that couldn't be read.
+live saved = storage.records<Competition>("competitions")
+
+pub live id = @saved.all.keys().min() else ""
+pub live current: Competition? = @saved.all.get(@id)
+
+pub live is_loading = @saved.is_loading
+pub live can_save = not @saved.is_unavailable
+pub live has_unreadable = not @saved.unreadable.is_empty()
+
+pub fn new_seed() -> u32 { u32(Random.below(1 << 32)) }
+
+pub fn begin(take fresh: Competition) {
+  erase()
+  @saved.set(page.uuid(), fresh)
+}
+
+pub fn erase() {
+  for key in @saved.all.keys() { @saved.remove(key) }
+}
+
+pub fn apply(move: Move) { @saved.change(@id, it => it.apply(move)) }

@@ -1,0 +1,150 @@
+// The form in which the reader pastes the answers and the guide, and checks how they were read.
+import browser
+import icons { Icon }
+import uploads
+import ../desk
+import ../intake/answers { Matched }
+import ../intake/guide
+import ../rules/competition { Competition }
+
+const answers_example = "Name, Need, Plans\nAda Lee, My rent has doubled…, I will study law…\nBen Osei, I support my sister…, I hope to teach…"
+const guide_example = "Question | Weight | Out of | What to look for\nNeed | 3 | 5 | A specific gap in funding\nPlans | 1 | 5 | A definite course"
+
+type Review = unfinished(Text) | problem(Text) | ready(Matched)
+
+fn review(answers_text: Str, guide_text: Str, awards: Int?) -> Review {
+  if answers_text.is_blank() { return :unfinished("Paste the answers to begin.") }
+  sheet = answers.read(answers_text) catch e { return :problem("In the answers: {e.message}") }
+  if guide_text.is_blank() {
+    return :unfinished(
+      "Found {sheet.rows.size.with_noun("applicant", "applicants")}. Now paste the guide, or draft one from the headings."
+    )
+  }
+
+  criteria = guide.read(guide_text) catch e { return :problem("In the guide: {e.message}") }
+  count = awards else return :unfinished("Enter the number of awards, as a whole number.")
+  :ready(sheet.match_to(criteria, count) catch e { return :problem(e.message) })
+}
+
+fn likely_questions(answers_text: Str) -> List<Text> {
+  sheet = answers.read(answers_text) catch _ { return [] }
+  sheet.likely_questions()
+}
+
+pub view Setup() {
+  var answers_text = ""
+  var guide_text = ""
+  var awards: Int? = 10
+
+  live reviewed = review(@answers_text, @guide_text, @awards)
+  live headings = likely_questions(@answers_text)
+
+  fn start() {
+    if @reviewed is :ready(matched) { desk.begin(Competition(matched.plan, desk.new_seed())) }
+  }
+
+  <form class="setup" aria-label="Your applications" on.submit={start()}>
+    <PasteBox number={1} label="Answers" example={answers_example} text={edit @answers_text}>
+      view hint() {
+        "Copy them from your spreadsheet, with a row of headings and then a row for each applicant."
+      }
+    </PasteBox>
+    <PasteBox number={2} label="Scoring guide" example={guide_example} text={edit @guide_text}>
+      view hint() {
+        "Give each question's heading, its weight and its full marks. An answer earns its mark times the weight."
+      }
+      if @guide_text.is_blank() and not @headings.is_empty() {
+        <button type="button" class="small" on.click={@guide_text = guide.draft(@headings)}>
+          <Icon name={icons.pencil_line}/>"Draft it from the headings"
+        </button>
+      }
+    </PasteBox>
+    <div class="last panel">
+      <label>
+        <span class="step" data-number="3">"Awards"</span>
+        <input inputmode="numeric" value={edit @awards}/>
+      </label>
+      <div class="review" role="status">
+        match @reviewed {
+          :unfinished(next_step) => <p class="muted">{next_step}</p>
+          :problem(message) => <p class="alert danger">{message}</p>
+          :ready(matched) => <Summary matched={matched}/>
+        }
+      </div>
+      <button class="primary" disabled={@reviewed is not :ready(_)}>
+        "Hide the names and start"
+      </button>
+    </div>
+  </form>
+}
+
+view PasteBox(
+  number: Int,
+  label: Str,
+  example: Str,
+  edit text: Text,
+  hint: view(),
+  children: view(),
+) {
+  var is_unreadable = false
+
+  action open(files: List<File>) {
+    restart if running
+
+    contents = await Files.read_text(files.first() else return)
+    @is_unreadable = contents is none
+    if contents is some(read) { @text = read }
+  }
+
+  <uploads.DropZone class="panel paste" on.files={open(value)}>
+    <h2 class="step" data-number={number}>{label}</h2>
+    <p class="muted">hint()</p>
+    <textarea
+      aria-label={label}
+      placeholder={example}
+      spellcheck="false"
+      value={edit @text}
+      on.input={@is_unreadable = false}
+    ></textarea>
+    <div class="row">
+      <uploads.FileButton
+        class="small"
+        accept=".csv,.tsv,.txt"
+        multiple={false}
+        aria-label="Open a CSV file for {label}"
+        on.files={open(value)}
+      >
+        <Icon name={icons.file_up}/>"Open a CSV file"
+      </uploads.FileButton>
+      children()
+    </div>
+    if @is_unreadable {
+      <p class="alert danger" role="alert">
+        "That file isn't UTF-8 text. Save it as “CSV UTF-8”, or copy its cells and paste them."
+      </p>
+    }
+  </uploads.DropZone>
+}
+
+view Summary(matched: Matched) {
+  plan = matched.plan
+  most = plan.scales.sum(scale => scale.most_points())
+
+  <p>
+    <strong>
+      "{plan.applications.size} applicants for {plan.awards.with_noun("award", "awards")}, scored out of {most}."
+    </strong>
+  </p>
+  <ul>
+    for at, scale in plan.scales key at {
+      <li>
+        "{plan.questions[at].title} "
+        <span class="muted">"(0 to {scale.full_marks}, times {scale.weight})"</span>
+      </li>
+    }
+  </ul>
+  <p class="muted">
+    "Names come from: {matched.names_from.join(", ")}."
+    if not matched.left_out.is_empty() { " Not scored or kept: {matched.left_out.join(", ")}." }
+  </p>
+}

@@ -1,0 +1,48 @@
+import test_tabs { css, open_tab }
+import ./steps { fill_in, five_applicants }
+
+with test_tabs
+
+const start = "Hide the names and start"
+
+test "the form says how it read the answers and the guide" {
+  tab = fill_in()
+  expect tab.texts(css(".review p, .review li")) == [
+    "5 applicants for 2 awards, scored out of 19.",
+    "Plan (0 to 2, times 2)",
+    "Need (0 to 5, times 3)",
+    "Names come from: Name. Not scored or kept: Email.",
+  ]
+  tab.click(start)
+  expect not tab.is_visible(start)
+}
+
+test "a form that's half filled says what comes next, and can draft the guide" {
+  tab = open_tab("/")
+  expect tab.is_visible("Paste the answers to begin.") and tab.is_disabled(start)
+  tab.type("Answers", five_applicants)
+  expect tab.has_text(css(".review"), "Found 5 applicants.") and tab.is_disabled(start)
+  tab.click("Draft it from the headings")
+  tab.type("Awards", "")
+  expect tab.has_text(css(".review"), "Enter the number of awards") and tab.is_disabled(start)
+  tab.type("Awards", "1")
+  expect tab.is_visible("5 applicants for 1 award, scored out of 10.")
+}
+
+test "a mistake says where it is, and stops the start" {
+  tab = fill_in(guide: "Need | 0.6 | 5")
+  expect tab.has_text(css(".review"), "In the guide: The weight of “Need”")
+    and tab.is_disabled(start)
+  tab.type("Answers", "Name,Need\nAda,Rent, food")
+  expect tab.has_text(css(".review"), "In the answers: Row 2 has 3 cells")
+}
+
+test "a file fills the box, and one that isn't text leaves it alone" {
+  tab = open_tab("/")
+  tab.add_file("answers.csv", "text/csv", five_applicants.bytes)
+  tab.add_file("answers.xlsx", "application/zip", [0x50, 0xff, 0xfe])
+  tab.drop_files("Answers", ["answers.csv"])
+  tab.drop_files("Answers", ["answers.xlsx"])
+  expect tab.value("Answers") == five_applicants
+  expect tab.has_text(css(".paste .alert"), "That file isn't UTF-8 text.")
+}

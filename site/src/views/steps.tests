@@ -1,0 +1,27 @@
+// What the page tests share: a small competition, and the steps that a reader takes in it.
+import test_tabs { BrowserTab, open_tab }
+
+// Each answer ends with the mark that it deserves.
+pub const five_applicants = """
+  Name,Email,Plan,Need
+  Ada Lee,ada@example.org,Law 1,Ada pays rent 5
+  Ben Osei,ben@example.org,Art 2,Fees 3
+  Cleo Park,cleo@example.org,Maths 0,Travel 3
+  Dev Rao,dev@example.org,Music 2,Books 1
+  Eva Stone,eva@example.org,Nursing 1,Laptop 2
+  """
+
+// Need is worth 15 points, and so is read before Plan, which is worth 4.
+pub const two_questions = "Plan | 2 | 2\nNeed | 3 | 5 | A real gap"
+
+pub fn fill_in(
+  answers: Str = five_applicants,
+  guide: Str = two_questions,
+  awards: Int = 2,
+) -> BrowserTab {
+  tab = open_tab("/")
+  tab.type("Answers", answers)
+  tab.type("Scoring guide", guide)
+  tab.type("Awards", "{awards}")
+  tab
+}
