@@ -2,6 +2,7 @@
 import page
 import storage
 import ./rules/competition { Competition, Move }
+import ./rules/scores { Cell, Mark }
 
 // Applications can outgrow a storage slot, so they're kept as a record. Each competition has a new
 // key, so that it's never saved over one that couldn't be read.
@@ -26,3 +27,15 @@ pub fn erase() {
 }
 
 pub fn apply(move: Move) { @saved.change(@id, it => it.apply(move)) }
+
+pub live next_answer: Cell? = @current?.next_answer()
+
+// The next answer appears at once, so the second half of a double click would mark it unread.
+const pause_after_mark = 400ms
+
+pub action mark_next_answer(mark: Mark) {
+  skip if running
+
+  apply(:give(@next_answer else return, mark))
+  await sleep(pause_after_mark)
+}

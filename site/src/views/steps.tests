@@ -1,5 +1,5 @@
 // What the page tests share: a small competition, and the steps that a reader takes in it.
-import test_tabs { BrowserTab, open_tab }
+import test_tabs { BrowserTab, css, open_tab, wait }
 
 // Each answer ends with the mark that it deserves.
 pub const five_applicants = """
@@ -24,4 +24,29 @@ pub fn fill_in(
   tab.type("Scoring guide", guide)
   tab.type("Awards", "{awards}")
   tab
+}
+
+pub fn start(
+  answers: Str = five_applicants,
+  guide: Str = two_questions,
+  awards: Int = 2,
+) -> BrowserTab {
+  tab = fill_in(answers: answers, guide: guide, awards: awards)
+  tab.click("Hide the names and start")
+  tab
+}
+
+// The answer that's waiting for a mark, if any is.
+pub fn shown(tab: BrowserTab) -> Text? { tab.texts(css(".card-face .answer")).first() }
+
+// Gives answers the marks that they deserve, and returns those that were read.
+pub fn read(tab: BrowserTab, at_most: Int = 99) -> List<Text> {
+  var seen = List<Text>()
+  while seen.size < at_most and shown(tab) is some(answer) {
+    tab.click("Give {answer.cut_last(' ').1 else "0"}")
+    wait(1s)
+    seen.push(answer)
+  }
+
+  seen
 }

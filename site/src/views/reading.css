@@ -1,0 +1,18 @@
+.card-face { --answer-size: clamp(1.1rem, 1.7vw, 1.3rem); --mark-height: 3.4rem; display: flex; flex-direction: column; gap: 1rem; outline: none; box-shadow: 0 12px 32px -20px #0005 }
+h2 { font-size: clamp(1.25rem, 2.2vw, 1.6rem); overflow-wrap: anywhere }
+footer { min-height: 2rem }
+
+/* The answer's box has a steady height, so that the marks stay under the pointer. */
+.text { flex: 1 0 clamp(13rem, 100dvh - 33rem, 32rem); position: relative; border-top: 1px solid var(--border) }
+.scrolls { position: absolute; inset: 0; padding-top: 1rem; overflow-y: auto }
+
+.over { flex: 1; display: grid; place-content: center; justify-items: center; gap: 0.9rem; min-height: 18rem; text-align: center }
+.over > :global(svg) { width: 3rem; height: 3rem; color: var(--safe); stroke-width: 1.4 }
+
+@media (prefers-reduced-motion: no-preference) {
+  .arrives { animation: arrive 0.3s ease-out }
+}
+
+@keyframes arrive {
+  from { opacity: 0.2; translate: 0 0.5rem }
+}

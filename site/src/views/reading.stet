@@ -1,0 +1,60 @@
+// One answer at a time. Nothing on the card says whose it is, or how they're doing.
+import icons { Icon }
+import ../desk
+import ../rules/competition { Competition }
+import ../rules/judging { Judging }
+import ../rules/rounds
+import ../rules/scores { Cell }
+import ./answer { AnswerText, Guidance, MarkPicker }
+
+pub view Reading(competition: Competition) {
+  <section class="panel card-face" aria-label="The answer to read" tabindex="-1">
+    if desk.next_answer is some(cell) {
+      <Card competition={competition} cell={cell}/>
+    } else {
+      <div class="over">
+        <Icon name={icons.book_open_check}/>
+        <h2>"You can stop reading."</h2>
+        <p class="muted">"Nothing that's left unread could change the awards."</p>
+      </div>
+    }
+    <footer class="row">
+      <UndoButton judging={competition.judging}/>
+    </footer>
+  </section>
+}
+
+view Card(competition: Competition, cell: Cell) {
+  scores = competition.judging.scores
+  question = competition.questions[cell.question]
+  scale = scores.scales[cell.question]
+  round = rounds.order(scores).find(cell.question) else panic("every question has a round")
+
+  <hgroup key={cell.question} class="arrives">
+    <p class="eyebrow">
+      "Round {round + 1} of {scores.scales.size} · {scale.weight.with_noun("point", "points")} a mark"
+    </p>
+    <h2 id="question">{question.title}</h2>
+  </hgroup>
+  <div class="text" aria-live="polite">
+    <div key={cell} class="arrives scrolls" tabindex="0">
+      <AnswerText text={competition.answer(cell)}/>
+    </div>
+  </div>
+  <Guidance text={question.guidance}/>
+  <MarkPicker key={cell} full_marks={scale.full_marks} on.mark={desk.mark_next_answer(value)}/>
+}
+
+view UndoButton(judging: Judging) {
+  entry = judging.history.last() else return
+  mark = judging.scores.mark(entry.cell) else return
+
+  <button class="ghost small" on.click={desk.apply(:undo)}>
+    <Icon name={icons.undo_2}/>
+    if entry.before is some(before) {
+      "Undo the change from {before} to {mark}"
+    } else {
+      "Undo the {mark}"
+    }
+  </button>
+}

@@ -1,0 +1,89 @@
+import test_tabs { css, open_tab, wait }
+import ./steps { read, shown, start }
+
+with test_tabs
+
+test "one question is read across everyone, and then only those who are still open" {
+  tab = start()
+  expect tab.texts(css(".card-face hgroup > *, .guidance li"))
+    == ["Round 1 of 2 · 3 points a mark", "Need", "A real gap"]
+  expect read(tab, at_most: 5).sorted()
+    == ["Books 1", "Fees 3", "Laptop 2", "Travel 3", "[hidden] pays rent 5"]
+
+  // Ada has 15, which no one can match. Dev can reach only 7, and Eva 10, where two others have 9.
+  expect tab.texts(css(".rounds .title")) == ["1. Need", "2. Plan"]
+  expect tab.texts(css(".rounds small"))
+    == ["5 read · 0 left · 0 skipped", "0 read · 3 left · 2 skipped"]
+  second_round = read(tab)
+  expect second_round.has("Art 2")
+    and not second_round.has("Law 1")
+    and not second_round.has("Music 2")
+  expect tab.is_visible("You can stop reading.")
+}
+
+test "a key gives a mark, one off the scale does nothing, and Undo brings the answer back" {
+  tab = start()
+  first = shown(tab)
+  tab.press("6")
+  expect shown(tab) == first
+  tab.press("4")
+  expect shown(tab) != first and tab.is_visible("Undo the 4")
+  tab.press("z")
+  expect shown(tab) == first and not tab.is_visible("Undo the 4")
+}
+
+test "a double click marks one answer" {
+  tab = start()
+  tab.click("Give 3")
+  wait(200ms)
+  tab.click("Give 3")
+  expect tab.texts(css(".rounds small"))[0] == "1 read · 4 left · 0 skipped"
+}
+
+test "a key that's held marks one answer" {
+  tab = start()
+  tab.key_down("3")
+  wait(1s)
+  tab.key_repeat("3")
+  expect tab.texts(css(".rounds small"))[0] == "1 read · 4 left · 0 skipped"
+}
+
+test "a mark of two digits is typed, and one that's too high is refused" {
+  tab = start(guide: "Need | 1 | 20")
+  first = shown(tab)
+  tab.type("Mark out of 20", "21")
+  tab.press("enter")
+  expect shown(tab) == first
+  tab.type("Mark out of 20", "10")
+  tab.press("enter")
+  expect tab.is_visible("Undo the 10")
+  expect tab.value("Mark out of 20") == "" and tab.is_focused("Mark out of 20")
+}
+
+test "a blank answer says so" {
+  tab = start(answers: "Name,Need\nAda,\nBen,", guide: "Need | 1 | 5", awards: 1)
+  expect shown(tab) == "This answer was left blank."
+}
+
+test "the reading goes on from the same answer after a reload, and in a second tab" {
+  tab = start()
+  _ = read(tab, at_most: 2)
+  third = shown(tab)
+  tab.reload()
+  other = open_tab("/")
+  expect shown(tab) == third and shown(other) == third
+  _ = read(other, at_most: 1)
+  _ = read(tab, at_most: 1)
+  expect other.texts(css(".rounds small"))[0] == "4 read · 1 left · 0 skipped"
+}
+
+test "two tabs that give marks at the same moment end up agreeing" {
+  tab = start()
+  wait(1s)
+  other = open_tab("/")
+  tab.press("1")
+  other.press("2")
+  wait(1s)
+  expect tab.is_visible("Undo the 2") and other.is_visible("Undo the 2")
+  expect shown(tab) == shown(other)
+}
