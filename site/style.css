@@ -13,9 +13,14 @@
   --out: light-dark(#cfc8ba, #4f4b44);
 }
 
-body { background: var(--paper) }
+html, body { background: var(--paper) }
+h2, h3 { font-family: var(--font-heading) }
 h1, h2, h3, p { margin: 0 }
 
-.sheet { display: grid; grid-template-columns: minmax(0, 1fr); gap: 1.25rem; max-width: 76rem; margin: 0 auto; padding: 1.25rem clamp(0.75rem, 3vw, 2rem) 3rem }
-
 .panel { padding: clamp(1rem, 2.2vw, 1.5rem); border: 1px solid var(--border); border-radius: 14px; background: var(--card) }
+
+.safe { --tone: var(--safe) }
+.open { --tone: var(--open) }
+.out { --tone: var(--out) }
+
+.eyebrow { color: var(--primary-text); font-size: 0.78rem; font-weight: 700; letter-spacing: 0.07em; text-transform: uppercase }

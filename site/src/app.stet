@@ -1,24 +1,28 @@
+import icons { Icon }
 import site
 import ./desk
 import ./keys
 import ./views/reading { Reading }
-import ./views/round_list { RoundList }
-import ./views/setup { Setup }
+import ./views/welcome { Welcome }
 
 const config = site.Config { base: "./" }
 
 view Page() {
-  <main class="sheet" on.keydown={keys.press(event)}>
-    if not desk.can_save {
-      <p class="alert warning">
-        "This browser won't save anything, so your marks will go when the tab closes."
-      </p>
-    }
-    if desk.current is some(competition) {
-      <RoundList competition={competition}/>
-      <Reading competition={competition}/>
-    } else if not desk.is_loading {
-      <Setup/>
-    }
-  </main>
+  <div class="sheet" on.keydown={keys.press(event)}>
+    <header>
+      <span class="name"><Icon name={icons.graduation_cap}/>"Scholarship Scoring Rounds"</span>
+    </header>
+    <main>
+      if not desk.can_save {
+        <p class="alert warning">
+          "This browser won't save anything, so your marks will go when the tab closes."
+        </p>
+      }
+      if desk.current is some(competition) {
+        <Reading competition={competition}/>
+      } else if not desk.is_loading {
+        <Welcome/>
+      }
+    </main>
+  </div>
 }

@@ -5,6 +5,7 @@ import random
 import ../intake/answers
 import ../intake/guide
 import ../rules/competition { Competition }
+import ../rules/scores { Cell, Scores }
 
 pub const applicants = 200
 pub const awards = 10
@@ -71,4 +72,20 @@ pub fn start(seed: u32) -> Competition {
 
 pub fn stand_in_mark(answer: Str) -> Int {
   sentences.sum(sentence => if answer.contains(sentence.text) { sentence.marks } else { 0 })
+}
+
+// The stand-in's mark for every answer, from which the first screen acts out the reading.
+pub const all_read: Scores = read_everything()
+
+fn read_everything() -> Scores {
+  unread = start(0)
+  var scores = unread.judging.scores
+  for applicant in 0..applicants {
+    for question in 0..scores.scales.size {
+      cell = Cell { applicant, question }
+      scores.set(cell, stand_in_mark(unread.answer(cell)))
+    }
+  }
+
+  scores
 }

@@ -1,3 +1,12 @@
+.reading { display: grid; grid-template-columns: minmax(0, 7fr) minmax(0, 5fr); gap: 1.25rem }
+.across { grid-column: 1 / -1 }
+.side { display: flex; flex-direction: column; gap: 1rem }
+
+@media (max-width: 860px) {
+  .reading { grid-template-columns: minmax(0, 1fr) }
+  .across { order: 1 }
+}
+
 .card-face { --answer-size: clamp(1.1rem, 1.7vw, 1.3rem); --mark-height: 3.4rem; display: flex; flex-direction: column; gap: 1rem; outline: none; box-shadow: 0 12px 32px -20px #0005 }
 h2 { font-size: clamp(1.25rem, 2.2vw, 1.6rem); overflow-wrap: anywhere }
 footer { min-height: 2rem }

@@ -6,8 +6,20 @@ import ../rules/judging { Judging }
 import ../rules/rounds
 import ../rules/scores { Cell }
 import ./answer { AnswerText, Guidance, MarkPicker }
+import ./field { Field }
+import ./round_list { RoundList }
 
 pub view Reading(competition: Competition) {
+  <div class="reading">
+    <div class="across"><RoundList competition={competition}/></div>
+    <CardFace competition={competition}/>
+    <section class="panel side" aria-label="Where everyone stands">
+      <Field scores={competition.judging.scores}/>
+    </section>
+  </div>
+}
+
+view CardFace(competition: Competition) {
   <section class="panel card-face" aria-label="The answer to read" tabindex="-1">
     if desk.next_answer is some(cell) {
       <Card competition={competition} cell={cell}/>

@@ -1,0 +1,65 @@
+// The first screen, which shows the idea and then asks for the applications.
+import icons { Icon }
+import ../desk
+import ../rules/rounds
+import ../rules/scores { Scores }
+import ../sample/sample
+import ./field { Field }
+import ./setup { Setup }
+
+pub view Welcome() {
+  <section class="hero">
+    <div class="pitch">
+      <h1>"Read only what can change the result."</h1>
+      <p>
+        "Score one anonymous answer at a time. As soon as someone's place inside or outside the awards is certain, you're no longer asked about them. The winners are the same as if you had read every word."
+      </p>
+      <div class="row">
+        <button class="primary" on.click={desk.begin(sample.start(desk.new_seed()))}>
+          "Try {sample.applicants} sample applications"<Icon name={icons.arrow_right}/>
+        </button>
+        <button on.click={Window.focus_match("textarea", 0)}>"Paste your own"</button>
+      </div>
+      <small class="muted"><Icon name={icons.lock}/>" Everything stays in this browser."</small>
+    </div>
+    <Preview/>
+  </section>
+  <Setup/>
+}
+
+// Runs through the whole sample in about five seconds.
+view Preview() {
+  var scores = unread_sample()
+  var read = 0
+
+  action play(head_start: Int = 0) {
+    restart if running
+
+    is_animated = not Window.matches_media("(prefers-reduced-motion: reduce)")
+    (@scores, @read) = (unread_sample(), 0)
+    while rounds.next_answer(@scores, 0) is some(cell) {
+      if is_animated and @read >= head_start and @read % 9 == 0 { await sleep(100ms) }
+      @scores.set(cell, sample.all_read.mark(cell))
+      @read += 1
+    }
+  }
+
+  // Little happens in the first round, so the page opens at about the end of it.
+  task play_at_first { play(head_start: sample.applicants) }
+
+  <div class="panel preview">
+    <div class="row">
+      <p class="eyebrow">
+        "The sample: {@read} of {@scores.marks.size * @scores.scales.size} answers read"
+      </p>
+      <button class="ghost small end" on.click={play()}>
+        <Icon name={icons.rotate_ccw}/>"Replay"
+      </button>
+    </div>
+    <Field scores={@scores}/>
+  </div>
+}
+
+fn unread_sample() -> Scores {
+  Scores(sample.all_read.scales, sample.applicants, sample.awards)
+}
