@@ -5,7 +5,7 @@ import random
 import ../intake/answers
 import ../intake/guide
 import ../rules/competition { Competition }
-import ../rules/scores { Cell, Scores }
+import ../rules/scores { Scores }
 
 pub const applicants = 200
 pub const awards = 10
@@ -26,33 +26,41 @@ const sentences: List<Sentence> = csv.decode<Sentence>(sentences_text, '|') catc
   panic("the sample's sentences are valid")
 }
 
+const criteria: List<guide.Criterion> = guide.read(guide_text) catch _ {
+  panic("the sample's guide is valid")
+}
+
+data Answer { text: Text, mark: Int }
+
 // A stronger applicant tends to write the sentences that are worth more.
-fn write_answer(question: Int, strength: F64, edit generator: random.Rng) -> Text {
-  var written = List<Text>()
+fn write_answer(question: Int, strength: F64, edit generator: random.Rng) -> Answer {
+  var written = List<Sentence>()
   for part in 0..sentences_per_answer {
     choices = sentences.filter(it => it.question == question and it.part == part)
     most = choices.map(it => it.marks).max() else panic("each part has sentences")
     marks = ((strength + 0.25 * generator.normal()) * F64(most)).round().to_int_clamped(0, most)
     sentence = generator.choice(choices.filter(it => it.marks == marks))
-      else panic("each mark has a sentence")
-    written.push(sentence.text)
+    written.push(sentence else panic("each mark has a sentence"))
   }
 
-  written.join(" ")
+  Answer { text: written.map(it => it.text).join(" "), mark: written.sum(it => it.marks) }
 }
 
-fn write_sheet(titles: [Text]) -> Text {
-  (given, family) = (given_names.words().list(), family_names.words().list())
-  var generator = random.new(seed_with_a_tie), sheet = csv.Writer.for_programs('\t')
-  sheet.write_row(["Name"] + titles)
-  for who in 0..applicants {
+fn write_applications() -> List<List<Answer>> {
+  var generator = random.new(seed_with_a_tie)
+  List.filled_by(applicants, _ => {
     strength = 0.42 + 0.24 * generator.normal()
-    sheet.write_cell("{given[who % given.size]} {family[who % family.size]}")
-    for question in 0..titles.size {
-      sheet.write_cell(write_answer(question, strength, edit generator))
-    }
+    List.filled_by(criteria.size, question => write_answer(question, strength, edit generator))
+  })
+}
 
-    sheet.end_row()
+fn write_sheet() -> Text {
+  (given, family) = (given_names.words().list(), family_names.words().list())
+  var sheet = csv.Writer.for_programs('\t')
+  sheet.write_row(["Name"] + criteria.map(it => it.title))
+  for who, application in write_applications() {
+    name = "{given[who % given.size]} {family[who % family.size]}"
+    sheet.write_row([name] + application.map(answer => answer.text))
   }
 
   sheet.take_text()
@@ -60,10 +68,7 @@ fn write_sheet(titles: [Text]) -> Text {
 
 // The applications are always the same, and the seed shuffles them.
 pub fn start(seed: u32) -> Competition {
-  matched = {
-    criteria = guide.read(guide_text)
-    answers.read(write_sheet(criteria.map(it => it.title))).match_to(criteria, awards)
-  } catch _ {
+  matched = answers.read(write_sheet()).match_to(criteria, awards) catch _ {
     panic("the sample is valid")
   }
 
@@ -74,18 +79,8 @@ pub fn stand_in_mark(answer: Str) -> Int {
   sentences.sum(sentence => if answer.contains(sentence.text) { sentence.marks } else { 0 })
 }
 
-// The stand-in's mark for every answer, from which the first screen acts out the reading.
-pub const all_read: Scores = read_everything()
+// The first screen acts out the reading from these two, which have no text in them.
+pub const all_marks: List<List<Int>> =
+  write_applications().map(row => row.map(answer => answer.mark))
 
-fn read_everything() -> Scores {
-  unread = start(0)
-  var scores = unread.judging.scores
-  for applicant in 0..applicants {
-    for question in 0..scores.scales.size {
-      cell = Cell { applicant, question }
-      scores.set(cell, stand_in_mark(unread.answer(cell)))
-    }
-  }
-
-  scores
-}
+pub fn unread_scores() -> Scores { Scores(criteria.map(it => it.scale), applicants, awards) }

@@ -35,6 +35,6 @@ test "the sample starts from the first screen, with everyone in the running" {
 test "the first screen acts out the sample, and stops when the reading does" {
   tab = open_tab("/")
   wait(5s)
-  expect tab.is_visible("The sample: 428 of 800 answers read")
+  expect tab.is_visible("The sample: 429 of 800 answers read")
   expect tab.texts(css(".counts dd")) == ["9", "2", "189"]
 }

@@ -2,7 +2,6 @@
 import icons { Icon }
 import ../desk
 import ../rules/rounds
-import ../rules/scores { Scores }
 import ../sample/sample
 import ./field { Field }
 import ./setup { Setup }
@@ -29,17 +28,17 @@ pub view Welcome() {
 
 // Runs through the whole sample in about five seconds.
 view Preview() {
-  var scores = unread_sample()
+  var scores = sample.unread_scores()
   var read = 0
 
   action play(head_start: Int = 0) {
     restart if running
 
     is_animated = not Window.matches_media("(prefers-reduced-motion: reduce)")
-    (@scores, @read) = (unread_sample(), 0)
+    (@scores, @read) = (sample.unread_scores(), 0)
     while rounds.next_answer(@scores, 0) is some(cell) {
       if is_animated and @read >= head_start and @read % 9 == 0 { await sleep(100ms) }
-      @scores.set(cell, sample.all_read.mark(cell))
+      @scores.set(cell, sample.all_marks[cell.applicant][cell.question])
       @read += 1
     }
   }
@@ -58,8 +57,4 @@ view Preview() {
     </div>
     <Field scores={@scores}/>
   </div>
-}
-
-fn unread_sample() -> Scores {
-  Scores(sample.all_read.scales, sample.applicants, sample.awards)
 }
