@@ -24,3 +24,6 @@ h1, h2, h3, p { margin: 0 }
 .out { --tone: var(--out) }
 
 .eyebrow { color: var(--primary-text); font-size: 0.78rem; font-weight: 700; letter-spacing: 0.07em; text-transform: uppercase }
+
+.standing { font-weight: 600; white-space: nowrap }
+.standing::before { content: ""; display: inline-block; width: 0.65em; height: 0.65em; margin-inline-end: 0.45em; border-radius: 50%; background: var(--tone) }

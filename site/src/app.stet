@@ -1,9 +1,10 @@
 import icons { Icon }
 import site
+import widgets/toasts
 import ./desk
 import ./keys
-import ./views/reading { Reading }
 import ./views/welcome { Welcome }
+import ./views/workspace { ScreenTabs, Workspace }
 
 const config = site.Config { base: "./" }
 
@@ -11,6 +12,7 @@ view Page() {
   <div class="sheet" on.keydown={keys.press(event)}>
     <header>
       <span class="name"><Icon name={icons.graduation_cap}/>"Scholarship Scoring Rounds"</span>
+      if desk.current is not none { <ScreenTabs/> }
     </header>
     <main>
       if not desk.can_save {
@@ -19,10 +21,11 @@ view Page() {
         </p>
       }
       if desk.current is some(competition) {
-        <Reading competition={competition}/>
+        <Workspace key={desk.id} competition={competition}/>
       } else if not desk.is_loading {
         <Welcome/>
       }
     </main>
+    <toasts.ToastList/>
   </div>
 }

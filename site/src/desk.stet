@@ -1,6 +1,8 @@
 // The competition that's being judged. It's saved in the browser at each move.
 import page
 import storage
+import widgets/toasts
+import ./rules/changes
 import ./rules/competition { Competition, Move }
 import ./rules/scores { Cell, Mark }
 
@@ -38,4 +40,13 @@ pub action mark_next_answer(mark: Mark) {
 
   apply(:give(@next_answer else return, mark))
   await sleep(pause_after_mark)
+}
+
+pub fn correct(cell: Cell, mark: Mark) {
+  before = @current?.judging.scores.standings() else return
+  apply(:give(cell, mark))
+  toasts.show(
+    "The mark is now {mark}. {changes.describe(before, @current else return)}",
+    duration: 8s,
+  )
 }

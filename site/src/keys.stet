@@ -1,6 +1,7 @@
 // The keyboard's shortcuts.
 import widgets/shortcuts { Command }
 import ./desk
+import ./navigation
 import ./rules/scores { Mark }
 import ./views/answer { most_with_keys }
 
@@ -9,6 +10,7 @@ type Shortcut = give(Mark) | undo
 var listener = shortcuts.Listener()
 
 fn commands() -> List<Command<Shortcut>> {
+  if navigation.screen != :reading { return [] }
   competition = desk.current else return []
   var found: List<Command<Shortcut>> = [
     Command { id: :undo, label: "Undo", keys: "z" },

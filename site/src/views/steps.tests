@@ -1,5 +1,5 @@
 // What the page tests share: a small competition, and the steps that a reader takes in it.
-import test_tabs { BrowserTab, css, open_tab, wait }
+import test_tabs { BrowserTab, css, open_tab, role, wait }
 
 // Each answer ends with the mark that it deserves.
 pub const five_applicants = """
@@ -49,4 +49,12 @@ pub fn read(tab: BrowserTab, at_most: Int = 99) -> List<Text> {
   }
 
   seen
+}
+
+// Opens the applicant in this row of the table, counting from 0, and returns what they're called.
+pub fn open_row(tab: BrowserTab, row: Size) -> Text {
+  tab.click(role(:tab, "Applicants"))
+  name = tab.texts(css("tbody .link"))[row]
+  tab.click(name)
+  name
 }

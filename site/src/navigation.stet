@@ -1,0 +1,20 @@
+// Which screen is showing, and whose application is open over it.
+import ./desk
+
+pub table Screen | label: Str {
+  reading        | "Read"
+  applicants     | "Applicants"
+}
+
+pub var screen = Screen.reading
+pub var opened: Size? = none
+
+pub fn go_to(next: Screen) { (@screen, @opened) = (next, none) }
+pub fn open_applicant(who: Size) { @opened = who }
+pub fn close_applicant() { @opened = none }
+
+task begin_at_the_reading {
+  restart on desk.id
+
+  go_to(:reading)
+}
