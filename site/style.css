@@ -27,3 +27,5 @@ h1, h2, h3, p { margin: 0 }
 
 .standing { font-weight: 600; white-space: nowrap }
 .standing::before { content: ""; display: inline-block; width: 0.65em; height: 0.65em; margin-inline-end: 0.45em; border-radius: 50%; background: var(--tone) }
+
+dialog.roomy { width: min(44rem, 100vw - 1.5rem); max-width: none }

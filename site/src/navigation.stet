@@ -4,6 +4,7 @@ import ./desk
 pub table Screen | label: Str {
   reading        | "Read"
   applicants     | "Applicants"
+  marks          | "Marks"
 }
 
 pub var screen = Screen.reading

@@ -1,4 +1,3 @@
-.dossier { width: min(44rem, 100vw - 1.5rem); max-width: none }
 header { display: grid; grid-template-columns: minmax(0, 1fr); gap: 0.4rem }
 h2 { font-size: 1.5rem }
 .part { display: grid; gap: 0.6rem; padding-top: 1rem; border-top: 1px solid var(--border) }

@@ -13,7 +13,11 @@ pub view Dossier(competition: Competition, who: Size) {
   scores = competition.judging.scores
   account = accounts.of(competition.judging).first_where(it => it.who == who) else return
 
-  <dialog.Dialog class="dossier" aria-label="Application" on.close={navigation.close_applicant()}>
+  <dialog.Dialog
+    class="dossier roomy"
+    aria-label="Application"
+    on.close={navigation.close_applicant()}
+  >
     <header>
       <div class="row">
         <h2>{competition.label(who)}</h2>

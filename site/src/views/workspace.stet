@@ -4,6 +4,7 @@ import ../navigation { Screen }
 import ../rules/competition { Competition }
 import ./applicants { Applicants }
 import ./dossier { Dossier }
+import ./marks { Marks }
 import ./reading { Reading }
 
 pub view ScreenTabs() {
@@ -23,6 +24,7 @@ pub view Workspace(competition: Competition) {
     match navigation.screen {
       :reading => <Reading competition={competition}/>
       :applicants => <Applicants competition={competition}/>
+      :marks => <Marks competition={competition}/>
     }
   </tabs.Panel>
   if navigation.opened is some(who) {
