@@ -15,6 +15,7 @@
 
 html, body { background: var(--paper) }
 h2, h3 { font-family: var(--font-heading) }
+h2 { font-size: 1.5rem }
 h1, h2, h3, p { margin: 0 }
 
 .panel { padding: clamp(1rem, 2.2vw, 1.5rem); border: 1px solid var(--border); border-radius: 14px; background: var(--card) }

@@ -5,6 +5,7 @@ pub table Screen | label: Str {
   reading        | "Read"
   applicants     | "Applicants"
   marks          | "Marks"
+  awards         | "Awards"
 }
 
 pub var screen = Screen.reading

@@ -1,11 +1,13 @@
 // One answer at a time. Nothing on the card says whose it is, or how they're doing.
 import icons { Icon }
 import ../desk
+import ../navigation
 import ../rules/competition { Competition }
 import ../rules/judging { Judging }
 import ../rules/rounds
 import ../rules/scores { Cell }
 import ./answer { AnswerText, Guidance, MarkPicker }
+import ./awards { savings }
 import ./field { Field }
 import ./round_list { RoundList }
 
@@ -27,7 +29,10 @@ view CardFace(competition: Competition) {
       <div class="over">
         <Icon name={icons.book_open_check}/>
         <h2>"You can stop reading."</h2>
-        <p class="muted">"Nothing that's left unread could change the awards."</p>
+        <p class="muted">"{savings(competition.judging)} Nothing more could change the awards."</p>
+        <button class="primary" on.click={navigation.go_to(:awards)}>
+          if competition.judging.stage() == :tie { "Settle the tie" } else { "See the winners" }
+        </button>
       </div>
     }
     <footer class="row">
@@ -46,7 +51,7 @@ view Card(competition: Competition, cell: Cell) {
     <p class="eyebrow">
       "Round {round + 1} of {scores.scales.size} · {scale.weight.with_noun("point", "points")} a mark"
     </p>
-    <h2 id="question">{question.title}</h2>
+    <h2>{question.title}</h2>
   </hgroup>
   <div class="text" aria-live="polite">
     <div key={cell} class="arrives scrolls" tabindex="0">

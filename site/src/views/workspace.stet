@@ -3,6 +3,7 @@ import widgets/tabs
 import ../navigation { Screen }
 import ../rules/competition { Competition }
 import ./applicants { Applicants }
+import ./awards { Awards }
 import ./dossier { Dossier }
 import ./marks { Marks }
 import ./reading { Reading }
@@ -25,6 +26,7 @@ pub view Workspace(competition: Competition) {
       :reading => <Reading competition={competition}/>
       :applicants => <Applicants competition={competition}/>
       :marks => <Marks competition={competition}/>
+      :awards => <Awards competition={competition}/>
     }
   </tabs.Panel>
   if navigation.opened is some(who) {

@@ -1,0 +1,74 @@
+import test_tabs { BrowserTab, css, role }
+import ./steps { five_applicants, open_row, read, start }
+
+with test_tabs
+
+// Ben and Cleo both end on 13, behind Ada.
+fn at_a_tie() -> BrowserTab {
+  tab = start(answers: five_applicants.replace("Maths 0", "Maths 2"))
+  _ = read(tab)
+  tab.click("Settle the tie")
+  tab
+}
+
+fn screens_with_a_name(tab: BrowserTab) -> Int {
+  ["Read", "Applicants", "Marks", "Awards"].count(screen => {
+    tab.click(role(:tab, screen))
+    ["Ada", "Ben", "Cleo", "Dev", "Eva"].any(name => tab.screen().contains(name))
+  })
+}
+
+test "an award shows as soon as it's certain" {
+  tab = start()
+  _ = read(tab, at_most: 5)
+  tab.click("Awards")
+  expect tab.texts(css(".result hgroup > *"))
+    == ["1 of 2 awards decided", "5 of 10 answers read so far."]
+  expect tab.texts(css(".points")) == ["15–19 of 19"] and tab.count(css(".vacant")) == 1
+  expect not tab.is_visible("Reveal the names")
+}
+
+test "no screen shows a name until the reader asks" {
+  tab = start()
+  count = read(tab).size
+  tab.click("See the winners")
+  expect tab.texts(css(".result hgroup > *"))
+    == ["The 2 winners", "{count} of 10 answers read, and {10 - count} skipped."]
+  expect screens_with_a_name(tab) == 0
+  tab.click("Reveal the names")
+  expect screens_with_a_name(tab) == 3
+  expect tab.texts(css(".winner strong")) == ["Ada Lee", "Ben Osei"]
+  expect tab.texts(css(".winner small")) == ["Row 2 of the sheet", "Row 3 of the sheet"]
+  expect not tab.is_visible("A tie at the cutoff")
+}
+
+test "a tie at the cutoff is the reader's to settle, and they can change their mind" {
+  tab = at_a_tie()
+  expect tab.is_visible("A tie at the cutoff") and not tab.is_visible("Reveal the names")
+  expect tab.is_visible(
+    "2 applicants have 13 points each, with 1 award left for them. The choice is yours, and you've picked 0 of 1."
+  )
+  expect tab.texts(css(".contender b")) == ["3/5", "2/2", "3/5", "2/2"]
+  codes = tab.texts(css(".contender h3"))
+  is_ben_first = tab.texts(css(".contender .answer"))[0] == "Fees 3"
+  (ben, cleo) = if is_ben_first { (codes[0], codes[1]) } else { (codes[1], codes[0]) }
+
+  tab.click("Pick {ben}")
+  expect tab.is_disabled("Pick {cleo}")
+  tab.click("Unpick {ben}")
+  tab.click("Pick {cleo}")
+  tab.click("Reveal the names")
+  expect tab.texts(css(".winner strong")) == ["Ada Lee", "Cleo Park"]
+}
+
+test "a correction that reopens the result drops the pick, and hides the names again" {
+  tab = at_a_tie()
+  tab.click("Pick {tab.texts(css(".contender h3"))[0]}")
+  tab.click("Reveal the names")
+  expect open_row(tab, 4) == "Dev Rao"
+  tab.click(css(".part:first-of-type .mark", text: "4"))
+  tab.click("Close")
+  tab.click("Awards")
+  expect tab.texts(css(".winner strong")).all(name => name.starts_with("No. "))
+  expect tab.count(css(".winner")) == 1 and tab.count(css(".winner small")) == 0
+}
