@@ -1,10 +1,13 @@
-// The result: the winners, and any tie that's left for the reader.
+// The result: the winners, any tie that's left for the reader, and the early exits.
+import browser
 import icons { Icon }
 import ../desk
 import ../navigation
 import ../rules/accounts { Account }
 import ../rules/competition { Competition }
 import ../rules/judging { Judging }
+import ../rules/report
+import ./exits { EarlyExits }
 import ./tie { Tie }
 
 fn headline(judged: Judging) -> Text {
@@ -33,7 +36,18 @@ pub view Awards(competition: Competition) {
           <h2>{headline(competition.judging)}</h2>
           <p>{savings(competition.judging)}</p>
         </hgroup>
-        <div class="row buttons"><NextStep competition={competition}/></div>
+        <div class="row buttons">
+          <button class="ghost" on.click={Window.print()}>
+            <Icon name={icons.printer}/>"Print"
+          </button>
+          <button
+            class="ghost"
+            on.click={Files.download(File([report.to_csv(competition)], "results.csv"))}
+          >
+            <Icon name={icons.download}/>"Download the results"
+          </button>
+          <NextStep competition={competition}/>
+        </div>
       </header>
       <ul class="seats" aria-label="Winners">
         for account in @everyone if @winners.has(account.who) key account.who {
@@ -50,6 +64,7 @@ pub view Awards(competition: Competition) {
       }
     </section>
     <Tie competition={competition}/>
+    <EarlyExits competition={competition} everyone={@everyone}/>
   </div>
 }
 
@@ -58,7 +73,7 @@ view NextStep(competition: Competition) {
     :reading => <button class="primary" on.click={navigation.go_to(:reading)}>
       "Go on reading"
     </button>
-    :tie => <span class="muted">"Settle the tie below, and then you can see the names."</span>
+    :tie => <span class="badge warning">"Settle the tie to see the names"</span>
     :decided => {
       <button
         class.primary={not competition.shows_names}

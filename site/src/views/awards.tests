@@ -1,3 +1,4 @@
+import csv
 import test_tabs { BrowserTab, css, role }
 import ./steps { five_applicants, open_row, read, start }
 
@@ -71,4 +72,38 @@ test "a correction that reopens the result drops the pick, and hides the names a
   tab.click("Awards")
   expect tab.texts(css(".winner strong")).all(name => name.starts_with("No. "))
   expect tab.count(css(".winner")) == 1 and tab.count(css(".winner small")) == 0
+}
+
+test "each early exit is explained, whether it's a winner's or not" {
+  tab = start()
+  tab.click("Awards")
+  expect tab.is_visible("0 early exits")
+  tab.click("Go on reading")
+  _ = read(tab, at_most: 5)
+  tab.click("Awards")
+  expect tab.is_visible("2 early exits")
+  expect tab.texts(css(".exit p")) == [
+    "Has 15 points even with zero on the unread answer. Nobody else can reach that, and there are 2 awards.",
+    "Full marks on the unread answer would raise 3 points to 7. 3 others have more than that already, and there are 2 awards.",
+  ]
+  tab.click(css(".exit:last-child button"))
+  expect tab.texts(css(".dossier .answer")) == ["Books 1"]
+}
+
+fn download(tab: BrowserTab) -> List<List<Text>> {
+  tab.click("Download the results")
+  csv.rows(tab.downloads().last()?.text() else "", ',')
+}
+
+test "the results download with every mark, and with names only once they're revealed" {
+  tab = at_a_tie()
+  expect download(tab)[1..].map(row => row[1..4].join(","))
+    == [",,yes", ",,undecided", ",,undecided", ",,no", ",,no"]
+  tab.click("Pick {tab.texts(css(".contender h3"))[0]}")
+  tab.click("Reveal the names")
+  rows = download(tab)
+  expect rows.map(row => row[3]) == ["Award", "yes", "yes", "no", "no", "no"]
+  expect rows[1][1..7].join(",") == "Ada Lee,2,yes,Safe,15,19"
+  expect rows[0][8..].join(",") == "Plan,Need" and rows[1][8..].join(",") == "unread,5"
+  expect rows[3][7] == "Tied at the cutoff with 13 points, and wasn't picked by the reader."
 }

@@ -1,0 +1,39 @@
+// The results as a sheet, with a row and a reason for every applicant.
+import csv
+import ./accounts
+import ./competition { Competition, code }
+
+// Excel needs this to read the file as UTF-8.
+const byte_order_mark = "\u{feff}"
+
+pub fn to_csv(competition: Competition) -> Text {
+  (scores, winners) = (competition.judging.scores, competition.judging.winners())
+  var sheet = csv.Writer.for_people(',')
+  headings: List<Text> = [
+    "Number", "Name", "Sheet row", "Award", "Standing", "Lowest total", "Highest total", "Why",
+  ]
+  sheet.write_row(headings + competition.questions.map(question => question.title))
+  for account in accounts.of(competition.judging) {
+    person = competition.person(account.who)
+    cells: List<Text> = [
+      code(account.who),
+      person?.name else "",
+      person.map(it => "{it.row}") else "",
+      award(account.status, winners.has(account.who)),
+      account.status.label,
+      "{account.reach.low}",
+      "{account.reach.high}",
+      account.reason(scores.awards),
+    ]
+    marks = scores.marks[account.who].map(mark => mark.map(it => "{it}") else "unread")
+    sheet.write_row(cells + marks)
+  }
+
+  "{byte_order_mark}{sheet.take_text()}"
+}
+
+table award(status: accounts.Status, is_winner: Bool) -> Str {
+  _                    | true  => "yes"
+  :out or :passed_over | false => "no"
+  _                    | false => "undecided"
+}
