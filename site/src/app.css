@@ -4,3 +4,12 @@
 header { display: flex; flex-wrap: wrap; align-items: center; gap: 0.5rem 1.5rem; min-height: 2.5rem }
 .name { display: flex; flex: 1; align-items: center; gap: 0.55rem; font: 600 1.15rem var(--font-heading); white-space: nowrap }
 .name > :global(svg) { width: 1.5rem; height: 1.5rem; color: var(--primary-text) }
+
+@media (max-width: 700px) {
+  header { column-gap: 0 }
+  .screens { flex: 1 0 100%; order: 1 }
+}
+
+@media print {
+  .screens, .more { display: none }
+}

@@ -1,18 +1,25 @@
 import icons { Icon }
 import site
+import widgets/dialog
 import widgets/toasts
 import ./desk
 import ./keys
 import ./views/welcome { Welcome }
-import ./views/workspace { ScreenTabs, Workspace }
+import ./views/workspace { MoreMenu, ScreenTabs, Workspace }
 
 const config = site.Config { base: "./" }
+
+// Hours of marks are never erased without asking.
+claim before desk.erase(_) { dialog.confirm returned true }
 
 view Page() {
   <div class="sheet" on.keydown={keys.press(event)}>
     <header>
       <span class="name"><Icon name={icons.graduation_cap}/>"Scholarship Scoring Rounds"</span>
-      if desk.current is not none { <ScreenTabs/> }
+      if desk.current is some(competition) {
+        <div class="screens"><ScreenTabs/></div>
+        <div class="more"><MoreMenu competition={competition}/></div>
+      }
     </header>
     <main>
       if not desk.can_save {
@@ -27,5 +34,6 @@ view Page() {
       }
     </main>
     <toasts.ToastList/>
+    <dialog.ConfirmDialog/>
   </div>
 }

@@ -19,14 +19,12 @@ pub live has_unreadable = not @saved.unreadable.is_empty()
 
 pub fn new_seed() -> u32 { u32(Random.below(1 << 32)) }
 
+// This never replaces a competition that's under way, as one from another tab may be.
 pub fn begin(take fresh: Competition) {
-  erase()
-  @saved.set(page.uuid(), fresh)
+  if @current is none { @saved.set(page.uuid(), fresh) }
 }
 
-pub fn erase() {
-  for key in @saved.all.keys() { @saved.remove(key) }
-}
+pub fn erase(key: Str) { @saved.remove(key) }
 
 pub fn apply(move: Move) { @saved.change(@id, it => it.apply(move)) }
 

@@ -2,7 +2,7 @@
 .pitch { display: grid; gap: 1.25rem; max-width: 32rem }
 h1 { font-size: clamp(2.2rem, 4.6vw, 3.6rem); line-height: 1.05; letter-spacing: -0.02em }
 .pitch > p { color: var(--muted-foreground); font-size: 1.1rem }
-.pitch button { height: 2.8rem; padding-inline: 1.1rem }
+.pitch .row button { height: 2.8rem; padding-inline: 1.1rem }
 .preview { display: grid; gap: 1rem; box-shadow: 0 16px 40px -24px #0006 }
 
 @media (max-width: 760px) {

@@ -1,5 +1,7 @@
 // The first screen, which shows the idea and then asks for the applications.
 import icons { Icon }
+import uploads
+import ../backup
 import ../desk
 import ../rules/rounds
 import ../sample/sample
@@ -7,6 +9,11 @@ import ./field { Field }
 import ./setup { Setup }
 
 pub view Welcome() {
+  if desk.has_unreadable {
+    <p class="alert warning">
+      "Some work that was saved in this browser can't be read. If you have a backup, open it below."
+    </p>
+  }
   <section class="hero">
     <div class="pitch">
       <h1>"Read only what can change the result."</h1>
@@ -19,7 +26,17 @@ pub view Welcome() {
         </button>
         <button on.click={Window.focus_match("textarea", 0)}>"Paste your own"</button>
       </div>
-      <small class="muted"><Icon name={icons.lock}/>" Everything stays in this browser."</small>
+      <small class="muted">
+        <Icon name={icons.lock}/>" Everything stays in this browser. Coming from another? "
+        <uploads.FileButton
+          class="link"
+          accept=".json"
+          multiple={false}
+          on.files={backup.restore(value)}
+        >
+          "Open a backup"
+        </uploads.FileButton>
+      </small>
     </div>
     <Preview/>
   </section>

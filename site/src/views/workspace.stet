@@ -1,5 +1,8 @@
 // The screens of a competition that's under way.
+import icons { Icon }
+import widgets/menus
 import widgets/tabs
+import ../backup
 import ../navigation { Screen }
 import ../rules/competition { Competition }
 import ./applicants { Applicants }
@@ -18,6 +21,14 @@ pub view ScreenTabs() {
   >
     view label(screen) { {screen.label} }
   </tabs.Tabs>
+}
+
+pub view MoreMenu(competition: Competition) {
+  <menus.Menu class="ghost icon" aria-label="More">
+    view label() { <Icon name={icons.ellipsis}/> }
+    <menus.MenuItem on.click={backup.download(competition)}>"Download a backup"</menus.MenuItem>
+    <menus.MenuItem on.click={backup.ask_to_erase()}>"Erase and start over"</menus.MenuItem>
+  </menus.Menu>
 }
 
 pub view Workspace(competition: Competition) {
