@@ -1,15 +1,17 @@
 // One answer at a time. Nothing on the card says whose it is, or how they're doing.
 import icons { Icon }
+import widgets/shortcuts { KeyCaps }
 import ../desk
 import ../navigation
 import ../rules/competition { Competition }
 import ../rules/judging { Judging }
 import ../rules/rounds
 import ../rules/scores { Cell }
-import ./answer { AnswerText, Guidance, MarkPicker }
+import ./answer { AnswerText, Guidance, MarkPicker, most_with_keys }
 import ./awards { savings }
 import ./field { Field }
 import ./round_list { RoundList }
+import ./stand_in { StandIn }
 
 pub view Reading(competition: Competition) {
   <div class="reading">
@@ -37,6 +39,10 @@ view CardFace(competition: Competition) {
     }
     <footer class="row">
       <UndoButton judging={competition.judging}/>
+      if desk.next_answer is some(cell) {
+        <KeyHint full_marks={competition.judging.scores.scales[cell.question].full_marks}/>
+        if competition.is_sample { <span class="end"><StandIn/></span> }
+      }
     </footer>
   </section>
 }
@@ -74,4 +80,16 @@ view UndoButton(judging: Judging) {
       "Undo the {mark}"
     }
   </button>
+}
+
+view KeyHint(full_marks: Int) {
+  if full_marks > most_with_keys { return }
+  <small class="muted wide-only">
+    <KeyCaps keys="0"/>
+    " to "
+    <KeyCaps keys="{full_marks}"/>
+    " marks, and "
+    <KeyCaps keys="z"/>
+    " undoes"
+  </small>
 }
