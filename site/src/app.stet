@@ -13,7 +13,7 @@ const config = site.Config { base: "./" }
 claim before desk.erase(_) { dialog.confirm returned true }
 
 view Page() {
-  <div class="sheet" on.keydown={keys.press(event)}>
+  <div id="top" class="sheet" on.keydown={keys.press(event)}>
     <header>
       <span class="name"><Icon name={icons.graduation_cap}/>"Scholarship Scoring Rounds"</span>
       if desk.current is some(competition) {

@@ -37,6 +37,7 @@ pub action mark_next_answer(mark: Mark) {
   skip if running
 
   apply(:give(@next_answer else return, mark))
+  Window.scroll_into_view("question")
   await sleep(pause_after_mark)
 }
 

@@ -11,7 +11,11 @@ pub table Screen | label: Str {
 pub var screen = Screen.reading
 pub var opened: Size? = none
 
-pub fn go_to(next: Screen) { (@screen, @opened) = (next, none) }
+pub fn go_to(next: Screen) {
+  (@screen, @opened) = (next, none)
+  Window.scroll_to("top")
+}
+
 pub fn open_applicant(who: Size) { @opened = who }
 pub fn close_applicant() { @opened = none }
 

@@ -75,7 +75,7 @@ pub fn Account.reason(self, awards: Int) -> Text {
   ahead = @ahead.with_noun("other has", "others have")
   rivals = if @rivals == 0 { "Nobody else" } else { "Only {@rivals.with_noun("other", "others")}" }
   match @status {
-    :out if @unread > 0 => "Full marks on {unread} would raise {points} to {@reach.high}. {ahead} more than that already, and {prizes}."
+    :out if @unread > 0 => "Full marks on {unread} would raise {points} to {@reach.high}, but {ahead} more than that already, and {prizes}."
     :out => "Read in full, for {points}. {ahead} more, and {prizes}."
     :safe if @unread > 0 =>
       "Has {points} even with zero on {unread}. {rivals} can reach that, and {prizes}."

@@ -21,7 +21,7 @@ test "each early exit is explained with its figures" {
     "2 (15–19) Has 15 points even with zero on the unread answer. Nobody else can reach that, and there are 2 awards.",
     "3 (9–13) Has 9 points, and could reach 13 with the unread answer.",
     "1 (11) Read in full, for 11 points. The result depends on others' unread answers.",
-    "0 (3–7) Full marks on the unread answer would raise 3 points to 7. 3 others have more than that already, and there are 2 awards.",
+    "0 (3–7) Full marks on the unread answer would raise 3 points to 7, but 3 others have more than that already, and there are 2 awards.",
     "4 (6) Read in full, for 6 points. 3 others have more, and there are 2 awards.",
   ]
   expect of(judging).map(it => it.is_early_exit()) == [true, false, false, true, false]

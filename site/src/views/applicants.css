@@ -3,3 +3,4 @@
 .span { position: absolute; inset-block: 0; box-sizing: content-box; margin-left: -2px; padding-inline: 2px; border-radius: 2px; background: var(--tone) }
 .floor { position: absolute; inset-block: -0.25rem; border-left: 1px solid var(--foreground) }
 .reason { font-size: 0.9rem }
+.total { white-space: nowrap }

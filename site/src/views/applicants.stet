@@ -38,7 +38,13 @@ pub view Applicants(competition: Competition) {
     data_table.column("name", "Applicant"),
     data_table.column("status", "Standing", filter: true),
     data_table.column("high", "Total out of {@most}", searchable: false),
-    data_table.column("reason", "Why", sortable: false, cell_class: "wrap", searchable: false),
+    data_table.column(
+      "reason",
+      "Why",
+      sortable: false,
+      cell_class: "wrap wide-only",
+      searchable: false,
+    ),
   ]
   live rows = lines(competition)
   live table = data_table.table(@rows, line => "{line.who}", @columns)
@@ -46,7 +52,9 @@ pub view Applicants(competition: Competition) {
   <section class="panel stack">
     <hgroup>
       <h2>"Where everyone stands"</h2>
-      <p>"Open an applicant to see their answers, or to correct a mark."</p>
+      <p>
+        "Whoever can't reach the line at {@floor} is out. Open an applicant to see their answers, or to correct a mark."
+      </p>
     </hgroup>
     <data_table.DataTable table={@table} label="Applicants">
       view cell(line, column) {

@@ -11,7 +11,7 @@ test "the table gives each standing, range and reason, and no name" {
     == ["Safe", "In the running", "In the running", "In the running", "Out"]
   expect tab.texts(css("tbody .total")) == ["15–19", "9–13", "9–13", "6–10", "3–7"]
   expect tab.texts(css("tbody .reason"))[4]
-    == "Full marks on the unread answer would raise 3 points to 7. 3 others have more than that already, and there are 2 awards."
+    == "Full marks on the unread answer would raise 3 points to 7, but 3 others have more than that already, and there are 2 awards."
   expect tab.texts(css("tbody .link")).sorted() == List.filled_by(5, who => "No. 00{who + 1}")
 }
 

@@ -8,7 +8,7 @@ li { display: grid; min-height: 6rem; margin: 0; break-inside: avoid }
 
 .winner {
   display: grid;
-  place-content: center;
+  place-content: start center;
   justify-items: center;
   gap: 0.1rem;
   padding: 0.8rem;

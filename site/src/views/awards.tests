@@ -84,7 +84,7 @@ test "each early exit is explained, whether it's a winner's or not" {
   expect tab.is_visible("2 early exits")
   expect tab.texts(css(".exit p")) == [
     "Has 15 points even with zero on the unread answer. Nobody else can reach that, and there are 2 awards.",
-    "Full marks on the unread answer would raise 3 points to 7. 3 others have more than that already, and there are 2 awards.",
+    "Full marks on the unread answer would raise 3 points to 7, but 3 others have more than that already, and there are 2 awards.",
   ]
   tab.click(css(".exit:last-child button"))
   expect tab.texts(css(".dossier .answer")) == ["Books 1"]

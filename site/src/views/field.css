@@ -9,8 +9,9 @@ dd { margin: 0; font: 600 2rem/1.1 var(--font-heading); font-variant-numeric: li
 .tick { position: absolute; right: calc(100% + 0.4rem); bottom: 0; translate: 0 50%; color: var(--muted-foreground); font-size: 0.75rem }
 .tick.top { bottom: 100% }
 
-/* The padding keeps a bar visible once its total is exact, and it has no height. */
-.bar { position: absolute; box-sizing: content-box; margin-bottom: -2px; padding-block: 2px; background: var(--tone) }
+/* The padding keeps a bar visible once its total is exact, and it has no height. It also closes
+   the seams between neighbors. */
+.bar { position: absolute; box-sizing: content-box; margin-bottom: -2px; padding: 2px 0.3px 2px 0; background: var(--tone) }
 .spaced { border-radius: 3px; scale: 0.8 1 }
 .untouched.open { opacity: 0.22 }
 

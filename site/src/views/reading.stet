@@ -53,19 +53,21 @@ view Card(competition: Competition, cell: Cell) {
   scale = scores.scales[cell.question]
   round = rounds.order(scores).find(cell.question) else panic("every question has a round")
 
-  <hgroup key={cell.question} class="arrives">
+  <hgroup id="question" key={cell.question} class="arrives">
     <p class="eyebrow">
       "Round {round + 1} of {scores.scales.size} · {scale.weight.with_noun("point", "points")} a mark"
     </p>
     <h2>{question.title}</h2>
   </hgroup>
   <div class="text" aria-live="polite">
-    <div key={cell} class="arrives scrolls" tabindex="0">
+    <div key={cell} class="arrives">
       <AnswerText text={competition.answer(cell)}/>
     </div>
   </div>
   <Guidance text={question.guidance}/>
-  <MarkPicker key={cell} full_marks={scale.full_marks} on.mark={desk.mark_next_answer(value)}/>
+  <div class="marks">
+    <MarkPicker key={cell} full_marks={scale.full_marks} on.mark={desk.mark_next_answer(value)}/>
+  </div>
 }
 
 view UndoButton(judging: Judging) {

@@ -87,3 +87,19 @@ test "two tabs that give marks at the same moment end up agreeing" {
   expect tab.is_visible("Undo the 2") and other.is_visible("Undo the 2")
   expect shown(tab) == shown(other)
 }
+
+test "on a phone, a long answer keeps the marks in reach, and the next one starts at its top" {
+  set_time_limit(120s)
+  essay = "Word after word. ".repeat(200)
+  tab = start(answers: "Name,Need\nAda,{essay}\nBen,{essay}", guide: "Need | 1 | 5", awards: 1)
+  tab.resize(390, 700)
+  expect tab.bounding_box("Give 3").y < 650.0
+  tab.scroll_by(css("html"), 0, 1500)
+  expect tab.bounding_box(css("#question")).y < 0.0
+  tab.press("3")
+  expect tab.bounding_box(css("#question")).y >= 0.0
+  for screen in ["Applicants", "Marks", "Awards", "Read"] {
+    tab.click(screen)
+    expect not tab.overflows_horizontally(css("html"))
+  }
+}
