@@ -20,8 +20,8 @@ pub fn fill_in(
   awards: Int = 2,
 ) -> BrowserTab {
   tab = open_tab("/")
-  tab.type("Answers", answers)
-  tab.type("Scoring guide", guide)
+  tab.paste("Answers", answers)
+  tab.paste("Scoring guide", guide)
   tab.type("Awards", "{awards}")
   tab
 }
