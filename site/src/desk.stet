@@ -30,7 +30,7 @@ pub fn apply(move: Move) { @saved.change(@id, it => it.apply(move)) }
 
 pub live next_answer: Cell? = @current?.next_answer()
 
-// The next answer appears at once, so the second half of a double click would mark it unread.
+// The next answer appears at once, so a key that bounces would mark it unread.
 const pause_after_mark = 400ms
 
 pub action mark_next_answer(mark: Mark) {

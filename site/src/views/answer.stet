@@ -24,6 +24,7 @@ pub view Guidance(text: Str) {
   </ul>
 }
 
+// The second half of a double click is ignored, since it was aimed at whatever was there before.
 pub view MarkPicker(full_marks: FullMarks, chosen: Mark? = none, on.mark: Mark) {
   var typed: Mark? = none
 
@@ -35,7 +36,7 @@ pub view MarkPicker(full_marks: FullMarks, chosen: Mark? = none, on.mark: Mark) 
           class="mark"
           aria-label="Give {mark}"
           aria-pressed={chosen.map(it => it == mark)}
-          on.click={on.mark(mark)}
+          on.click={if event.click_count != 2 { on.mark(mark) }}
         >
           "{mark}"
         </button>

@@ -34,6 +34,12 @@ test "a key gives a mark, one off the scale does nothing, and Undo brings the an
 
 test "a double click marks one answer" {
   tab = start()
+  tab.double_click("Give 3")
+  expect tab.texts(css(".rounds small"))[0] == "1 read · 4 left · 0 skipped"
+}
+
+test "a mark that comes too soon to have been read is ignored" {
+  tab = start()
   tab.click("Give 3")
   wait(200ms)
   tab.click("Give 3")

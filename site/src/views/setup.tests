@@ -46,3 +46,9 @@ test "a file fills the box, and one that isn't text leaves it alone" {
   expect tab.value("Answers") == five_applicants
   expect tab.has_text(css(".paste .alert"), "That file isn't UTF-8 text.")
 }
+
+test "Paste your own goes to the box for the answers" {
+  tab = open_tab("/")
+  tab.click("Paste your own")
+  expect tab.is_focused("Answers")
+}
