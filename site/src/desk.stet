@@ -42,10 +42,15 @@ pub action mark_next_answer(mark: Mark) {
 }
 
 pub fn correct(cell: Cell, mark: Mark) {
+  apply_and_tell(:give(cell, mark), "The mark is now {mark}.")
+}
+
+pub fn set_awards(count: Int) {
+  apply_and_tell(:set_awards(count), "The number of awards is now {count}.")
+}
+
+fn apply_and_tell(move: Move, summary: Str) {
   before = @current?.judging.scores.standings() else return
-  apply(:give(cell, mark))
-  toasts.show(
-    "The mark is now {mark}. {changes.describe(before, @current else return)}",
-    duration: 8s,
-  )
+  apply(move)
+  toasts.show("{summary} {changes.describe(before, @current else return)}", duration: 8s)
 }

@@ -50,7 +50,14 @@ pub fn Competition.new(take plan: Plan, seed: u32, is_sample: Bool = false) -> C
 }
 
 // Everything that the reader can do.
-pub type Move = give(Cell, Mark) | undo | pick(Size) | unpick(Size) | show_names | hide_names
+pub type Move =
+  | give(Cell, Mark)
+  | undo
+  | pick(Size)
+  | unpick(Size)
+  | set_awards(Int)
+  | show_names
+  | hide_names
 
 // A move that unsettles the awards hides the names again.
 pub fn Competition.apply(edit self, move: Move) {
@@ -62,6 +69,7 @@ pub fn Competition.apply(edit self, move: Move) {
     :undo => @judging.undo()
     :pick(who) => @judging.pick(who)
     :unpick(who) => @judging.unpick(who)
+    :set_awards(count) => @judging.set_awards(count)
     :show_names => wants_names = true
     :hide_names => wants_names = false
   }

@@ -83,6 +83,16 @@ fn Judging.set(edit self, cell: Cell, mark: Mark?) {
   if @scores.standings() == before and can_pick_all(@scores, picks) { @picks = picks }
 }
 
+// A number that leaves nothing to decide is ignored. Any other moves the cutoff, so the picks go.
+pub fn Judging.set_awards(edit self, awards: Int) {
+  claim @scores.marks == (old @scores).marks and @scores.scales == (old @scores).scales
+  claim if 1 <= awards < @scores.marks.size { @scores.awards == awards }
+
+  if awards == @scores.awards or not (1 <= awards < @scores.marks.size) { return }
+  @picks.clear()
+  @scores.set_awards(awards)
+}
+
 // Gives one of the awards that are left to someone in the tie. Any other pick is ignored.
 pub fn Judging.pick(edit self, who: Size) {
   claim identical(@scores, old @scores)

@@ -56,3 +56,12 @@ test "Undo takes back a correction, and then the mark itself" {
   judging.undo()
   expect judging == judged([])
 }
+
+test "picks go when the number of awards changes" {
+  var judging = judged([3, 5, 3, 1, 3])
+  judging.pick(2)
+  judging.set_awards(2)
+  expect judging.picks == [2]
+  judging.set_awards(3)
+  expect judging.picks == [] and judging.stage() == :tie
+}

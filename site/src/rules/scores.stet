@@ -83,6 +83,13 @@ pub fn Scores.set(edit self, cell: Cell, mark: Mark?) {
   @marks[cell.applicant][cell.question] = mark
 }
 
+pub fn Scores.set_awards(edit self, awards: Int) {
+  require 1 <= awards < @marks.size
+  claim @awards == awards and @scales == old @scales and @marks == old @marks
+
+  @awards = awards
+}
+
 pub spec fn total_with_zeros(scales: [Scale], row: [Mark?]) -> Int {
   require row.size == scales.size
 

@@ -6,6 +6,7 @@ import ../backup
 import ../navigation { Screen }
 import ../rules/competition { Competition }
 import ./applicants { Applicants }
+import ./award_count { AwardCount }
 import ./awards { Awards }
 import ./dossier { Dossier }
 import ./marks { Marks }
@@ -24,11 +25,19 @@ pub view ScreenTabs() {
 }
 
 pub view MoreMenu(competition: Competition) {
+  var is_changing_awards = false
+
   <menus.Menu class="ghost icon" aria-label="More">
     view label() { <Icon name={icons.ellipsis}/> }
+    <menus.MenuItem on.click={@is_changing_awards = true}>
+      "Change the number of awards"
+    </menus.MenuItem>
     <menus.MenuItem on.click={backup.download(competition)}>"Download a backup"</menus.MenuItem>
     <menus.MenuItem on.click={backup.ask_to_erase()}>"Erase and start over"</menus.MenuItem>
   </menus.Menu>
+  if @is_changing_awards {
+    <AwardCount scores={competition.judging.scores} on.close={@is_changing_awards = false}/>
+  }
 }
 
 pub view Workspace(competition: Competition) {
