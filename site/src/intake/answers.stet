@@ -46,13 +46,20 @@ fn Answers.columns_where(self, is_wanted: fn(Str) -> Bool) -> List<Size> {
   found
 }
 
-// Those with a usual heading for a name, or else the likeliest column that isn't scored.
+// Those with a usual heading for a name, or else the likeliest of those that aren't scored.
 fn Answers.name_columns(self, scored: [Text]) -> List<Size> {
   usual = @columns_where(heading => is_among(heading, name_headings))
   if not usual.is_empty() { return usual }
   unscored = @columns_where(heading => not is_among(heading, scored))
-  named = unscored.first_where(column => @headings[column].lower_ascii().contains("name"))
+  halves =
+    unscored.filter(column => mentions(@headings[column], ["first name", "last name", "surname"]))
+  if not halves.is_empty() { return halves }
+  named = unscored.first_where(column => mentions(@headings[column], ["name"]))
   [named else unscored.first() else return []]
+}
+
+fn mentions(heading: Str, phrases: [Str]) -> Bool {
+  phrases.any(phrase => heading.lower_ascii().contains(phrase))
 }
 
 // The headings that look like questions, for a first draft of the guide.

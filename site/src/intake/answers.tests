@@ -55,3 +55,8 @@ test "a sheet that doesn't fit is refused, with the reason" {
     ..,
   }
 }
+
+test "both halves of a name are found under longer headings, so that both are hidden" {
+  found = matched("Student first name,Student last name,Plan,Need\nAda,Lee,a,b\nBen,Osei,c,d")
+  expect found.plan.applications[0].person.name == "Ada Lee"
+}
