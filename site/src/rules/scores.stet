@@ -130,7 +130,15 @@ pub fn Scores.field(self) -> List<Reach> {
 
 // Standings are never stored. They follow from the marks as they are now, which is how a correction
 // restores anyone who has a chance again.
-pub fn Scores.standings(self) -> List<Standing> { standing.standings(@field(), @awards) }
+pub fn Scores.standings(self) -> List<Standing> {
+  claim result.size == @marks.size
+  claim every who, reach in @field() {
+    (result[who] == :out) == standing.cannot_tie(@field(), @awards, reach)
+      and (result[who] == :safe) == standing.cannot_be_caught(@field(), @awards, reach)
+  }
+
+  standing.standings(@field(), @awards)
+}
 
 pub fn Scores.cutoffs(self) -> Cutoffs { standing.cutoffs(@field(), @awards) }
 
