@@ -19,7 +19,10 @@ h2 { font-size: 1.5rem }
 h1, h2, h3, p { margin: 0 }
 
 .panel { --background: var(--card); padding: clamp(1rem, 2.2vw, 1.5rem); border: 1px solid var(--border); border-radius: 14px; background: var(--card) }
-.panel td.wrap { padding-block: 0.55rem }
+
+@media (min-width: 700px) {
+  .panel td.wrap { padding-block: 0.55rem }
+}
 
 .safe { --tone: var(--safe) }
 .open { --tone: var(--open) }

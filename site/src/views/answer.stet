@@ -43,7 +43,10 @@ pub view MarkPicker(full_marks: FullMarks, chosen: Mark? = none, on.mark: Mark) 
       }
     }
     if full_marks > most_with_keys {
-      <form on.submit={if @typed.take() is some(mark) { on.mark(mark) }}>
+      <form
+        class.wide-only={full_marks <= most_with_buttons}
+        on.submit={if @typed.take() is some(mark) { on.mark(mark) }}
+      >
         <input
           type="number"
           min="0"

@@ -5,7 +5,7 @@ import ../rules/standing { Reach, Standing }
 const most_bars_with_gaps = 80
 
 // The applicants from left to right. The leaders come first, and each standing stays together.
-pub fn ranked(field: [Reach], standings: [Standing]) -> List<Size> {
+fn ranked(field: [Reach], standings: [Standing]) -> List<Size> {
   everyone: List<Size> = List.filled_by(field.size, who => who)
   everyone.sorted_by(who => (Int(standings[who]), -field[who].high, -field[who].low))
 }

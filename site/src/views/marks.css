@@ -2,3 +2,4 @@
 .question { display: block; min-width: 11rem; font-size: 0.9rem }
 .given { display: inline-grid }
 .given strong { font: 600 1.3rem var(--font-heading) }
+h2:focus { outline: none }

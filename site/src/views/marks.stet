@@ -25,11 +25,11 @@ fn lines(competition: Competition) -> List<Line> {
     if first is none and entry.before is some(before) { first = before }
   }
 
-  first_marks.map((cell, first) => line(competition, cell, first)).reversed()
+  first_marks.keys().reversed().filter_map(cell => line(competition, cell, first_marks[cell]))
 }
 
-fn line(competition: Competition, cell: Cell, first_mark: Int?) -> Line {
-  mark = competition.judging.scores.mark(cell) else panic("the history only has marked answers")
+fn line(competition: Competition, cell: Cell, first_mark: Int?) -> Line? {
+  mark = try competition.judging.scores.mark(cell)
   Line {
     applicant: cell.applicant,
     position: cell.question,
@@ -94,17 +94,19 @@ view Correction(competition: Competition, cell: Cell, on.close) {
   scores = competition.judging.scores
 
   <dialog.Dialog class="roomy" aria-label="Change a mark" on.close={on.close()}>
-    <h2>{question.title}</h2>
-    <AnswerText text={competition.answer(cell)}/>
-    <Guidance text={question.guidance}/>
-    <MarkPicker
-      full_marks={scores.scales[cell.question].full_marks}
-      chosen={scores.mark(cell)}
-      on.mark={
-        desk.correct(cell, value)
-        on.close()
-      }
-    />
-    <footer><button autofocus on.click={on.close()}>"Leave it as it is"</button></footer>
+    <div class="stack">
+      <h2 tabindex="-1" autofocus>{question.title}</h2>
+      <AnswerText text={competition.answer(cell)}/>
+      <Guidance text={question.guidance}/>
+      <MarkPicker
+        full_marks={scores.scales[cell.question].full_marks}
+        chosen={scores.mark(cell)}
+        on.mark={
+          desk.correct(cell, value)
+          on.close()
+        }
+      />
+    </div>
+    <footer><button on.click={on.close()}>"Leave it as it is"</button></footer>
   </dialog.Dialog>
 }

@@ -1,6 +1,6 @@
 .reading { display: grid; grid-template-columns: minmax(0, 7fr) minmax(0, 5fr); gap: 1.25rem }
 .across { grid-column: 1 / -1 }
-.side { position: sticky; top: 1rem; display: flex; max-height: 46rem }
+.side { position: sticky; top: 1rem; display: flex; max-height: max(100dvh - 11rem, 28rem) }
 
 @media (max-width: 860px) {
   .reading { grid-template-columns: minmax(0, 1fr) }
@@ -15,7 +15,7 @@ footer { min-height: 2rem }
 
 /* Short answers leave the marks in one place, and a long one scrolls behind them. */
 .text { flex: 1 0 auto; min-height: clamp(9rem, 100dvh - 33rem, 24rem); padding-top: 1rem; border-top: 1px solid var(--border) }
-.marks { position: sticky; bottom: 0; margin-block: -0.6rem; padding-block: 0.6rem; background: var(--card) }
+.marks { position: sticky; bottom: 0; margin-block: -1rem -0.6rem; padding-block: 1rem 0.6rem; background: linear-gradient(transparent, var(--card) 0.9rem) }
 
 .over { flex: 1; display: grid; place-content: center; justify-items: center; gap: 0.9rem; min-height: 18rem; text-align: center }
 .over > :global(svg) { width: 3rem; height: 3rem; color: var(--safe); stroke-width: 1.4 }
