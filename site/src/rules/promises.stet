@@ -1,7 +1,6 @@
 // What an applicant can rely on: stopping early never gives a different result from reading
 // everything. This file is all proofs, so none of it runs.
 import ./scores { Scores, total_with_full_marks, total_with_zeros }
-import ./standing { Reach, cannot_be_caught, cannot_tie }
 
 // `ending` is one of the ways that things could turn out if every remaining answer were read.
 pub spec fn could_end_as(now: Scores, ending: Scores) -> Bool {
@@ -25,7 +24,6 @@ pub proof fn nobody_is_dropped_who_could_tie(now: Scores, ending: Scores, who: S
   claim totals(ending).count(total => total > totals(ending)[who]) >= now.awards
 
   totals_end_in_range(now, ending)
-  counts_end_in_range(now.field(), totals(ending), now.field()[who], totals(ending)[who])
 }
 
 // Whoever wins early would have won outright, with no tie at the cutoff.
@@ -35,7 +33,6 @@ pub proof fn nobody_wins_who_could_lose(now: Scores, ending: Scores, who: Size) 
   claim totals(ending).count(total => total >= totals(ending)[who]) <= now.awards
 
   totals_end_in_range(now, ending)
-  counts_end_in_range(now.field(), totals(ending), now.field()[who], totals(ending)[who])
 }
 
 pub proof fn totals_end_in_range(now: Scores, ending: Scores) {
@@ -52,13 +49,4 @@ proof fn total_ends_in_range(scales: [scores.Scale], row: [scores.Mark?], ending
   require every at, mark in ending { row[at] is none or row[at] == mark }
   claim total_with_zeros(scales, row) <= total_with_zeros(scales, ending)
   claim total_with_zeros(scales, ending) <= total_with_full_marks(scales, row)
-}
-
-proof fn counts_end_in_range(field: [Reach], ends: [Int], own: Reach, own_end: Int) {
-  require ends.size == field.size and own.low <= own_end <= own.high
-  require every who, reach in field { reach.low <= ends[who] <= reach.high }
-  claim ends.count(total => total > own_end) >= field.count(other => other.low > own.high)
-  claim ends.count(total => total >= own_end) <= field.count(other => other.high >= own.low)
-
-  if field.size > 0 { counts_end_in_range(field[1..], ends[1..], own, own_end) }
 }

@@ -30,13 +30,7 @@ fn nth_largest(values: [Int], place: Int) -> Int {
 
   sorted = values.sorted()
   at = values.size - place
-  prove every bar: Int {
-    (sorted[at] >= bar) == (values.count(value => value >= bar) >= place)
-  } by {
-    count_from_sorted(values, sorted, at, bar)
-  }
 
-  proof count_from_sorted(values, sorted, at, sorted[at])
   proof count_from_sorted(values, sorted, at, sorted[at] + 1)
   sorted[at]
 }
@@ -50,10 +44,7 @@ proof fn count_from_sorted(values: [Int], sorted: [Int], at: Int, bar: Int) {
   claim (sorted[at] >= bar) == (values.count(value => value >= bar) >= values.size - at)
 
   cut = if sorted[at] >= bar { at } else { at + 1 }
-  prove sorted == sorted[..cut] + sorted[cut..]
-  count_join(sorted[..cut], sorted[cut..], value => value >= bar)
   count_range(sorted[..cut], value => value >= bar)
-  count_range(sorted[cut..], value => value >= bar)
 }
 
 pub fn cutoffs(field: [Reach], awards: Int) -> Cutoffs {

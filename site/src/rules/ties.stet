@@ -10,8 +10,6 @@ pub proof fn awards_add_up(scores: Scores) {
 
   field = scores.field()
   lines = scores.cutoffs()
-  prove field.count(reach => reach.high > lines.ceiling) <= scores.awards
-  prove field.count(reach => reach.low >= lines.floor) >= scores.awards
   count_at_most(scores.standings(), it => it == :safe, field, reach => reach.high > lines.ceiling)
   count_at_most(field, reach => reach.low >= lines.floor, scores.standings(), it => it != :out)
 }
@@ -49,15 +47,8 @@ pub proof fn whoever_is_left_is_tied(scores: Scores, who: Size) {
     }
   } by {
     settled_is_clear_of_open(field, scores.awards, field[who], reach)
-    if standings[other] == :open {
-      open_is_not_behind(field, scores.awards, field[who], reach)
-      open_is_not_behind(field, scores.awards, reach, field[who])
-    }
+    if standings[other] == :open { open_is_not_behind(field, scores.awards, reach, field[who]) }
   }
-
-  own = field[who]
-  count_at_most(standings, it => it == :safe, field, reach => reach.low > own.high)
-  count_at_most(field, reach => reach.high >= own.low, standings, it => it != :out)
 }
 
 spec fn is_open(field: [Reach], awards: Int, reach: Reach) -> Bool {
@@ -68,14 +59,6 @@ proof fn settled_is_clear_of_open(field: [Reach], awards: Int, open: Reach, othe
   require open.low == open.high and is_open(field, awards, open)
   claim if cannot_be_caught(field, awards, other) { other.low > open.low }
   claim if cannot_tie(field, awards, other) { other.high < open.low }
-
-  if other.low <= open.low {
-    count_at_most(field, reach => reach.high >= open.low, field, reach => reach.high >= other.low)
-  }
-
-  if other.high >= open.low {
-    count_at_most(field, reach => reach.low > other.high, field, reach => reach.low > open.high)
-  }
 }
 
 // If `other` had less, everyone who could match `open` would be ahead of it, and it would be out.
@@ -88,13 +71,13 @@ proof fn open_is_not_behind(field: [Reach], awards: Int, open: Reach, other: Rea
   claim if is_open(field, awards, other) { other.high >= open.low }
 
   if other.high >= open.low { return }
+
+  // Whoever can reach this total has it already, since they're either safe or read in full.
   prove every reach in field {
     if reach.high >= open.low { reach.low > other.high }
   } by {
     settled_is_clear_of_open(field, awards, open, reach)
   }
-
-  count_at_most(field, reach => reach.high >= open.low, field, reach => reach.low > other.high)
 }
 
 proof fn count_at_most<A: Exact, B: Exact>(
