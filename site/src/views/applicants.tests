@@ -55,3 +55,12 @@ test "keys mark nothing while the answer is out of sight" {
   tab.press("3")
   expect tab.texts(css("tbody .total")) == List.filled(5, "0–19")
 }
+
+test "a double click makes one correction" {
+  tab = start()
+  _ = read(tab, at_most: 5)
+  dev = open_row(tab, 4)
+  tab.double_click("Give 2")
+  expect tab.count(css(".toast")) == 1
+  expect tab.is_visible("The mark is now 2. {dev} is back in the running.")
+}

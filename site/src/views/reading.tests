@@ -109,3 +109,21 @@ test "on a phone, a long answer keeps the marks in reach, and the next one start
     expect not tab.overflows_horizontally(css("html"))
   }
 }
+
+test "on a scale to 10, the key 1 gives no mark, since it may be the start of 10" {
+  tab = start(guide: "Need | 1 | 10")
+  tab.click("Read")
+  tab.press("1")
+  expect tab.texts(css(".rounds small")) == ["0 read · 5 left · 0 skipped"]
+  tab.click("Give 10")
+  expect tab.is_visible("Undo the 10")
+}
+
+test "a round's meter is divided as its figures are" {
+  tab = start()
+  _ = read(tab, at_most: 5)
+  for at, share in [0, 3, 2] {
+    part = css("[aria-current] .meter > :nth-child({at + 1})")
+    expect tab.attribute(part, "style") == "flex-grow: {share};"
+  }
+}
