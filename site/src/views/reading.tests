@@ -43,6 +43,7 @@ test "a mark that comes too soon to have been read is ignored" {
   tab.click("Give 3")
   wait(200ms)
   tab.click("Give 3")
+  tab.press("3")
   expect tab.texts(css(".rounds small"))[0] == "1 read · 4 left · 0 skipped"
 }
 
