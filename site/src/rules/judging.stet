@@ -34,6 +34,10 @@ fn can_pick_all(scores: Scores, picks: [Size]) -> Bool {
 }
 
 pub fn Judging.stage(self) -> Stage {
+  spec awarded = @scores.standings().count(it => it == :safe) + @picks.size
+  claim (result == :reading) == not @scores.is_reading_over()
+  claim (result == :decided) == (@scores.is_reading_over() and awarded >= @scores.awards)
+
   if not @scores.is_reading_over() { return :reading }
   if @picks.size < awards_left(@scores) { :tie } else { :decided }
 }
