@@ -87,8 +87,33 @@ fn Answers.column_for(self, title: Str) -> Size fails Problem {
 // A plan, and the headings of the columns that aren't scored, for the reader to check.
 pub data Matched { plan: Plan, names_from: List<Text>, left_out: List<Text> }
 
-pub fn Answers.match_to(self, criteria: [Criterion], awards: Int) -> Matched fails Problem {
+// `ticked` has the columns that hold the applicant's name, in any order.
+pub fn Answers.match_to(self, criteria: [Criterion], ticked: [Size], awards: Int) -> Matched
+    fails Problem {
   claim if succeeds { 1 <= result.plan.awards < result.plan.applications.size }
+  claim if succeeds { result.plan.applications.size == @rows.size }
+  claim if ticked.is_empty() { fails }
+
+  // A name is exactly the ticked cells of its own row, in the sheet's order, less the blank ones.
+  claim if succeeds {
+    every at, row in @rows {
+      result.plan.applications[at].person.name
+        == range_list(0, @headings.size)
+          .filter(column => ticked.has(column))
+          .map(column => row.cell(column))
+          .filter(cell => not cell.is_empty())
+          .join(" ")
+    }
+  }
+
+  // Each answer to mark is from that same row, and from a column that isn't ticked.
+  claim if succeeds {
+    every at, row in @rows {
+      every answer in result.plan.applications[at].answers {
+        any column in 0..@headings.size { not ticked.has(column) and answer == row.cell(column) }
+      }
+    }
+  }
 
   scored = criteria.map(criterion => @column_for(criterion.title))
   names = @name_columns(criteria.map(criterion => criterion.title))

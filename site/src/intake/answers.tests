@@ -1,7 +1,7 @@
 const two_questions = "Plan | 2 | 5\nNeed | 3 | 4"
 
 fn matched(text: Str, awards: Int = 1) -> Matched {
-  read(text).match_to(guide.read(two_questions), awards)
+  read(text).match_to(guide.read(two_questions), [0], awards)
 }
 
 fn problem(text: Str, awards: Int = 1) -> Text {
@@ -51,9 +51,8 @@ test "a sheet that doesn't fit is refused, with the reason" {
   expect problem("Plan,Need\na,b\nc,d") == "The answers need a column headed “Name”."
   expect problem("Name,Plan,Need\nAda,a,b\nBen,c,d", awards: 2).ends_with("nothing to score.")
   expect problem("Name,Plan,Need\nAda,a,b\nBen,c,d", awards: 0).ends_with("at least one award.")
-  expect read("Name,Plan\nAda,a\nBen,b").match_to(guide.read("name | 1 | 5"), 1) fails Problem {
-    ..,
-  }
+  expect read("Name,Plan\nAda,a\nBen,b")
+    .match_to(guide.read("name | 1 | 5"), [0], 1) fails Problem { .. }
 }
 
 test "both halves of a name are found under longer headings, so that both are hidden" {

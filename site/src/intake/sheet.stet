@@ -9,7 +9,11 @@ pub data Problem { message: Text }
 // `number` is the one that a spreadsheet shows beside the row.
 pub data Row { number: Int, cells: List<Text> }
 
-pub fn Row.cell(self, column: Size) -> Str { @cells.get(column) else "" }
+pub fn Row.cell(self, column: Size) -> Str {
+  claim if column < @cells.size { result == @cells[column] }
+
+  @cells.get(column) else ""
+}
 
 pub fn separator(text: Str) -> csv.Separator {
   (first_line, _) = text.trim().cut('\n')

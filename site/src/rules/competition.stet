@@ -42,6 +42,7 @@ pub fn Competition.new(take plan: Plan, seed: u32, is_sample: Bool = false) -> C
   require 1 <= plan.awards < plan.applications.size
   require plan.questions.size == plan.scales.size and plan.scales.size <= scores.max_questions
   require plan.applications.all(application => application.answers.size == plan.questions.size)
+  claim is_permutation(result.applications, plan.applications)
 
   var applications = plan.applications, generator = random.stream(seed, -1)
   generator.shuffle(edit applications)
@@ -82,6 +83,7 @@ pub fn Competition.next_answer(self) -> Cell? { rounds.next_answer(@judging.scor
 pub fn Competition.person(self, who: Size) -> Person? {
   claim (result is not none) == @shows_names
   claim if result is not none { @judging.stage() == :decided }
+  claim if result is some(person) { person == @applications[who].person }
 
   if @shows_names { @applications[who].person } else { none }
 }

@@ -68,7 +68,7 @@ fn write_sheet() -> Text {
 
 // The applications are always the same, and the seed shuffles them.
 pub fn start(seed: u32) -> Competition {
-  matched = answers.read(write_sheet()).match_to(criteria, awards) catch _ {
+  matched = answers.read(write_sheet()).match_to(criteria, [0], awards) catch _ {
     panic("the sample is valid")
   }
 

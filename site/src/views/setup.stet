@@ -23,7 +23,7 @@ fn review(answers_text: Str, guide_text: Str, awards: Int?) -> Review {
 
   criteria = guide.read(guide_text) catch e { return :problem("In the guide: {e.message}") }
   count = awards else return :unfinished("Enter the number of awards, as a whole number.")
-  :ready(sheet.match_to(criteria, count) catch e { return :problem(e.message) })
+  :ready(sheet.match_to(criteria, [], count) catch e { return :problem(e.message) })
 }
 
 fn likely_questions(answers_text: Str) -> List<Text> {
