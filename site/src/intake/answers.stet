@@ -3,14 +3,12 @@ import ../rules/competition { Application, Person, Plan, Question }
 import ./guide { Criterion }
 import ./sheet { Problem, Row }
 
-const name_headings: List<Text> = [
-  "name", "full name", "your name", "applicant", "applicant name", "first name", "given name",
-  "middle name", "last name", "family name", "surname",
-]
-
 const contact_headings: List<Text> = [
   "timestamp", "id", "email", "e-mail", "email address", "phone", "phone number", "address",
 ]
+
+pub const nothing_ticked =
+  "Tick the columns that hold the applicant's name, so that it can be hidden."
 
 pub data Answers { headings: List<Text>, rows: List<Row> }
 
@@ -46,36 +44,43 @@ fn Answers.columns_where(self, is_wanted: fn(Str) -> Bool) -> List<Size> {
   found
 }
 
-// Those with a usual heading for a name, or else the likeliest of those that aren't scored.
-fn Answers.name_columns(self, scored: [Text]) -> List<Size> {
-  usual = @columns_where(heading => is_among(heading, name_headings))
-  if not usual.is_empty() { return usual }
-  unscored = @columns_where(heading => not is_among(heading, scored))
-  halves =
-    unscored.filter(column => mentions(@headings[column], ["first name", "last name", "surname"]))
-  if not halves.is_empty() { return halves }
-  named = unscored.first_where(column => mentions(@headings[column], ["name"]))
-  [named else unscored.first() else return []]
+// The ticked columns, in the sheet's order.
+fn Answers.name_columns(self, ticked: [Size]) -> List<Size> {
+  var found = List<Size>()
+  for column in 0..@headings.size {
+    if ticked.has(column) { found.push(column) }
+  }
+
+  found
 }
 
-fn mentions(heading: Str, phrases: [Str]) -> Bool {
-  phrases.any(phrase => heading.lower_ascii().contains(phrase))
+fn Answers.name_headings(self, ticked: [Size]) -> List<Text> {
+  @name_columns(ticked).map(column => @headings[column])
+}
+
+fn name_in(row: Row, names: [Size]) -> Text {
+  names.map(column => row.cell(column)).filter(part => not part.is_empty()).join(" ")
+}
+
+pub fn Answers.first_applicant(self, ticked: [Size]) -> Text {
+  name_in(@rows[0], @name_columns(ticked))
 }
 
 // The headings that look like questions, for a first draft of the guide.
-pub fn Answers.likely_questions(self) -> List<Text> {
-  personal = @name_columns([]).map(column => @headings[column]) + contact_headings
+pub fn Answers.likely_questions(self, ticked: [Size]) -> List<Text> {
+  personal = @name_headings(ticked) + contact_headings
   @headings.filter(heading => not heading.is_empty() and not is_among(heading, personal))
 }
 
-fn Answers.column_for(self, title: Str) -> Size fails Problem {
-  if is_among(title, name_headings) {
+fn Answers.column_for(self, title: Str, ticked: [Size]) -> Size fails Problem {
+  columns = @columns_where(heading => sheet.is_same_heading(heading, title))
+  if columns.any(column => ticked.has(column)) {
     fail Problem {
-      message: "“{title}” can't be scored, since names stay hidden. Take it out of the guide.",
+      message: "“{title}” can't be scored, since it's ticked as the applicant's name. Take it out of the guide, or untick it.",
     }
   }
 
-  match @columns_where(heading => sheet.is_same_heading(heading, title)) {
+  match columns {
     [column] => column
     [] => fail Problem {
       message: "The guide has “{title}”, but the answers have no column with that heading.",
@@ -115,12 +120,9 @@ pub fn Answers.match_to(self, criteria: [Criterion], ticked: [Size], awards: Int
     }
   }
 
-  scored = criteria.map(criterion => @column_for(criterion.title))
-  names = @name_columns(criteria.map(criterion => criterion.title))
-  if names.is_empty() {
-    fail Problem { message: "The answers need a column headed “Name”." }
-  }
-
+  names = @name_columns(ticked)
+  if names.is_empty() { fail Problem { message: nothing_ticked } }
+  scored = criteria.map(criterion => @column_for(criterion.title, ticked))
   if awards < 1 {
     fail Problem { message: "There has to be at least one award." }
   }
@@ -140,15 +142,14 @@ pub fn Answers.match_to(self, criteria: [Criterion], ticked: [Size], awards: Int
     .filter(column => not scored.has(column) and not names.has(column))
   Matched {
     plan,
-    names_from: names.map(column => @headings[column]),
+    names_from: @name_headings(ticked),
     left_out: unused.map(column => @headings[column]),
   }
 }
 
 fn application(row: Row, names: [Size], scored: [Size]) -> Application {
-  name = names.map(column => row.cell(column)).filter(part => not part.is_empty()).join(" ")
   Application {
-    person: Person { name, row: row.number },
+    person: Person { name: name_in(row, names), row: row.number },
     answers: scored.map(column => row.cell(column)),
   }
 }

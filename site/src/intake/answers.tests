@@ -1,17 +1,18 @@
 const two_questions = "Plan | 2 | 5\nNeed | 3 | 4"
 
-fn matched(text: Str, awards: Int = 1) -> Matched {
-  read(text).match_to(guide.read(two_questions), [0], awards)
+fn matched(text: Str, ticked: [Size] = [0], awards: Int = 1) -> Matched {
+  read(text).match_to(guide.read(two_questions), ticked, awards)
 }
 
-fn problem(text: Str, awards: Int = 1) -> Text {
-  _ = matched(text, awards: awards) catch e { return e.message }
+fn problem(text: Str, ticked: [Size] = [0], awards: Int = 1) -> Text {
+  _ = matched(text, ticked: ticked, awards: awards) catch e { return e.message }
   "none"
 }
 
 test "columns are matched by heading, and the others are left out" {
   found = matched(
-    "Email,First name,Last name,NEED,Plan\na@b.c,Ada,Lee,Rent,\"Law, then\nwork\"\n,,,,\n,Ben,,,Art"
+    "Email,First name,Last name,NEED,Plan\na@b.c,Ada,Lee,Rent,\"Law, then\nwork\"\n,,,,\n,Ben,,,Art",
+    ticked: [2, 1],
   )
   expect found.names_from == ["First name", "Last name"] and found.left_out == ["Email"]
   expect found.plan.applications == [
@@ -30,15 +31,24 @@ test "cells from the clipboard keep their commas and quotes" {
     == [["\"Go\" they said, so I did", "A 5\" gap"], ["Art", ""]]
 }
 
-test "an unusual heading for the names is found" {
-  expect matched("Sent,What's your name?,Plan,Need\n1,Ada,a,b\n2,Ben,c,d").names_from
-    == ["What's your name?"]
-  expect matched("Plan,Nombre,Need\na,Ada,b\nc,Ben,d").names_from == ["Nombre"]
+test "the name comes from the ticked columns, whatever their headings" {
+  headings = each(
+    "first_name,last_name",
+    "Forename,Surname",
+    "Student first name,Student last name",
+    "What's your name?,Nombre",
+    "Name,Name",
+    ",",
+  )
+  text = "Name,{headings},Plan,Need\nLincoln High,Ada,Lee,a,b\nOak Academy, ,Osei,c,d"
+  expect matched(text, ticked: [1, 2]).plan.applications.map(it => it.person.name)
+    == ["Ada Lee", "Osei"]
 }
 
-test "names and contact details aren't offered as questions" {
-  expect read("Timestamp,Name,Email,Plan,Need\n1,Ada,a@b.c,a,b").likely_questions()
+test "ticked columns and contact details aren't offered as questions" {
+  expect read("Timestamp,Name,Email,Plan,Need\n1,Ada,a@b.c,a,b").likely_questions([1])
     == ["Plan", "Need"]
+  expect read("Name a challenge,Student\na,Ada").likely_questions([1]) == ["Name a challenge"]
 }
 
 test "a sheet that doesn't fit is refused, with the reason" {
@@ -48,14 +58,9 @@ test "a sheet that doesn't fit is refused, with the reason" {
   expect problem("Name,Plan,Need\nAda,Law,Rent\nand food").starts_with("Row 3 has 1 cell,")
   expect problem("Name,Plan\nAda,a\nBen,b").starts_with("The guide has “Need”, but")
   expect problem("Name,Plan,Plan,Need\nAda,a,b,c").ends_with("more than one column headed “Plan”.")
-  expect problem("Plan,Need\na,b\nc,d") == "The answers need a column headed “Name”."
+  expect problem("Plan,Need\na,b\nc,d", ticked: []).starts_with("Tick the columns")
   expect problem("Name,Plan,Need\nAda,a,b\nBen,c,d", awards: 2).ends_with("nothing to score.")
   expect problem("Name,Plan,Need\nAda,a,b\nBen,c,d", awards: 0).ends_with("at least one award.")
   expect read("Name,Plan\nAda,a\nBen,b")
     .match_to(guide.read("name | 1 | 5"), [0], 1) fails Problem { .. }
-}
-
-test "both halves of a name are found under longer headings, so that both are hidden" {
-  found = matched("Student first name,Student last name,Plan,Need\nAda,Lee,a,b\nBen,Osei,c,d")
-  expect found.plan.applications[0].person.name == "Ada Lee"
 }

@@ -68,7 +68,8 @@ fn write_sheet() -> Text {
 
 // The applications are always the same, and the seed shuffles them.
 pub fn start(seed: u32) -> Competition {
-  matched = answers.read(write_sheet()).match_to(criteria, [0], awards) catch _ {
+  name_column = 0
+  matched = answers.read(write_sheet()).match_to(criteria, [name_column], awards) catch _ {
     panic("the sample is valid")
   }
 

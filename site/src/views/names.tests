@@ -17,6 +17,8 @@ fn sheet(headings: Str, ada: Str, ben: Str) -> Text {
 const with_schools =
   sheet("High school name,Student name,Need", "Lincoln High,Ada Lee", "Oak Academy,Ben Osei")
 
+const with_dates = sheet("Timestamp,Student,Need", "2027-01-04,Ada Lee", "2027-01-05,Ben Osei")
+
 fn form(answers: Str, guide: Str = "Need | 3 | 5") -> BrowserTab {
   fill_in(answers: answers, guide: guide, awards: 1)
 }
@@ -42,10 +44,79 @@ fn download(tab: BrowserTab) -> List<Text> {
   csv.rows(tab.downloads()[0].text(), ',')[1..].map(row => "{row[1]}, {row[3]}, {row[5]}")
 }
 
-test "the student's name is hidden and wins, and not their school's" {
-  tab = form(with_schools)
-  if tab.is_visible(role(:checkbox, "Student name")) { tab.click("Student name") }
+fn ticked(tab: BrowserTab) -> List<Text> {
+  tab.texts(css(".names label")).filter(heading => tab.is_checked(role(:checkbox, heading)))
+}
+
+fn expect_nothing_ticked(tab: BrowserTab) {
+  expect ticked(tab).is_empty() and tab.is_disabled(start)
+  expect tab.has_text(css(".review"), "Tick the columns that hold the applicant's name")
+}
+
+test "the student's name is hidden and wins, and not their school's or a date" {
+  (answers, heading) = each((with_schools, "Student name"), (with_dates, "Student"))
+  tab = form(answers)
+  expect tab.texts(css(".names label")).join(",") == answers.lines()[0]
+  expect_nothing_ticked(tab)
+  tab.click(heading)
+  expect tab.texts(css(".names p")) == ["The first applicant is Ada Lee."]
   judge(tab)
   expect tab.texts(css(".winner strong, .points")) == ["Ada Lee", "15 of 15"]
   expect download(tab) == ["Ada Lee, yes, 15", "Ben Osei, no, 6"]
+}
+
+test "a ticked column is left out of a draft, and refused in the guide" {
+  tab = form(with_schools, guide: "")
+  tab.click("Student name")
+  tab.click("Draft it from the headings")
+  draft = tab.value("Scoring guide")
+  expect draft.contains("Need") and not draft.contains("Student name")
+  expect not tab.is_disabled(start)
+  tab.type("Scoring guide", "{draft}\nStudent name | 1 | 5")
+  expect tab.is_disabled(start) and tab.has_text(css(".review"), "“Student name” can't be scored")
+}
+
+test "a name is in the sheet's order, without its blank cells" {
+  tab = form(sheet("last_name,middle,first_name,Need", "Lee,,Ada", "Osei,Kofi,Ben"))
+  for heading in ["first_name", "middle", "last_name"] { tab.click(heading) }
+  expect tab.texts(css(".names strong")) == ["Lee Ada"]
+  judge(tab)
+  expect download(tab) == ["Lee Ada, yes, 15", "Osei Kofi Ben, no, 6"]
+}
+
+test "a lone Name starts ticked, and can be unticked" {
+  tab = form(sheet("NAME,Email,Need", "Ada Lee,ada@example.org", "Ben Osei,ben@example.org"))
+  expect ticked(tab) == ["NAME"] and not tab.is_disabled(start)
+  tab.click("NAME")
+  expect_nothing_ticked(tab)
+}
+
+test "Name doesn't start ticked if another heading contains the word" {
+  other = each("Surname", "What is your full name?")
+  expect_nothing_ticked(form(sheet("Name,{other},Need", "Ada,Lee", "Ben,Osei")))
+}
+
+test "a question is scored even if its heading has the word name in it" {
+  tab = form(
+    sheet("Student,Name a challenge", "Ada Lee", "Ben Osei"),
+    guide: "Name a challenge | 3 | 5",
+  )
+  tab.click("Student")
+  judge(tab)
+  expect download(tab) == ["Ada Lee, yes, 15", "Ben Osei, no, 6"]
+}
+
+test "ticks stay while the headings do, and different headings start afresh" {
+  tab = form(with_schools)
+  tab.click("Student name")
+  tab.type("Answers", "{with_schools}\nElm School,Cleo")
+  expect tab.has_text(css(".review"), "Row 4 has 2 cells")
+  tab.type("Answers", "{with_schools}\nElm School,Cleo Park,Books")
+  tab.type("Scoring guide", "Need | 2 | 5")
+  expect ticked(tab) == ["Student name"]
+  expect tab.is_visible("3 applicants for 1 award, scored out of 10.")
+  for answers in [with_dates, with_schools] {
+    tab.type("Answers", answers)
+    expect_nothing_ticked(tab)
+  }
 }

@@ -1,6 +1,6 @@
 .setup { display: grid; grid-template-columns: repeat(2, minmax(0, 1fr)); gap: 1.25rem; max-width: none }
-.paste { display: flex; flex-direction: column; gap: 0.75rem }
-.paste > .muted { flex: 1 }
+.paste { display: grid; grid-row: span 4; grid-template: subgrid / minmax(0, 1fr); gap: 0.75rem; align-items: start }
+.paste .alert { flex-basis: 100% }
 
 .step { display: flex; align-items: center; gap: 0.6rem; font: 600 1.25rem var(--font-heading) }
 .step::before {
@@ -16,6 +16,10 @@
 }
 
 textarea { field-sizing: fixed; width: 100%; height: 9.5rem; white-space: pre; font: 0.8rem/1.7 ui-monospace, monospace }
+
+.names { flex-basis: 100%; min-width: 0; margin-top: 0.75rem; overflow-wrap: anywhere }
+.names legend { font-weight: 600 }
+.names .row { gap: 0.4rem 1.25rem }
 
 .last { grid-column: 1 / -1; display: grid; grid-template-columns: 8rem minmax(0, 1fr) auto; gap: 1rem 2rem; align-items: center }
 .last label { align-self: start; gap: 0.6rem }

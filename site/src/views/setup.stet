@@ -3,8 +3,9 @@ import browser
 import icons { Icon }
 import uploads
 import ../desk
-import ../intake/answers { Matched }
+import ../intake/answers { Answers, Matched }
 import ../intake/guide
+import ../intake/ticks { Ticks }
 import ../rules/competition { Competition }
 
 const answers_example = "Name, Need, Plans\nAda Lee, My rent has doubled…, I will study law…\nBen Osei, I support my sister…, I hope to teach…"
@@ -12,9 +13,10 @@ const guide_example = "Question | Weight | Out of | What to look for\nNeed | 3 |
 
 type Review = unfinished(Text) | problem(Text) | ready(Matched)
 
-fn review(answers_text: Str, guide_text: Str, awards: Int?) -> Review {
+fn review(answers_text: Str, ticked: [Size], guide_text: Str, awards: Int?) -> Review {
   if answers_text.is_blank() { return :unfinished("Paste the answers to begin.") }
   sheet = answers.read(answers_text) catch e { return :problem("In the answers: {e.message}") }
+  if ticked.is_empty() { return :unfinished(answers.nothing_ticked) }
   if guide_text.is_blank() {
     return :unfinished(
       "Found {sheet.rows.size.with_noun("applicant", "applicants")}. Now paste the guide, or draft one from the headings."
@@ -23,38 +25,60 @@ fn review(answers_text: Str, guide_text: Str, awards: Int?) -> Review {
 
   criteria = guide.read(guide_text) catch e { return :problem("In the guide: {e.message}") }
   count = awards else return :unfinished("Enter the number of awards, as a whole number.")
-  :ready(sheet.match_to(criteria, [], count) catch e { return :problem(e.message) })
+  :ready(sheet.match_to(criteria, ticked, count) catch e { return :problem(e.message) })
 }
 
-fn likely_questions(answers_text: Str) -> List<Text> {
-  sheet = answers.read(answers_text) catch _ { return [] }
-  sheet.likely_questions()
+fn readable(answers_text: Str) -> Answers? {
+  answers.read(answers_text) catch _ { return none }
 }
 
 pub view Setup() {
   var answers_text = ""
+  var name_ticks = Ticks([])
   var guide_text = ""
   var awards: Int? = 10
 
-  live reviewed = review(@answers_text, @guide_text, @awards)
-  live headings = likely_questions(@answers_text)
+  live reviewed = review(@answers_text, @name_ticks.columns, @guide_text, @awards)
+  live sheet = readable(@answers_text)
+  live questions = @sheet?.likely_questions(@name_ticks.columns) else []
+
+  // A sheet can't be read while a row is half typed, and that leaves the ticks alone.
+  fn set_answers(text: Str) {
+    @answers_text = text
+    if @sheet is some(sheet) { @name_ticks.follow(sheet.headings) }
+  }
 
   fn start() {
     if @reviewed is :ready(matched) { desk.begin(Competition(matched.plan, desk.new_seed())) }
   }
 
   <form class="setup" aria-label="Your applications" on.submit={start()}>
-    <PasteBox number={1} label="Answers" example={answers_example} text={edit @answers_text}>
+    <PasteBox
+      number={1}
+      label="Answers"
+      example={answers_example}
+      text={@answers_text}
+      on.change={set_answers(value)}
+    >
       view hint() {
         "Copy them from your spreadsheet, with a row of headings and then a row for each applicant."
       }
+      if @sheet is some(sheet) {
+        <NameColumns sheet={sheet} name_ticks={edit @name_ticks}/>
+      }
     </PasteBox>
-    <PasteBox number={2} label="Scoring guide" example={guide_example} text={edit @guide_text}>
+    <PasteBox
+      number={2}
+      label="Scoring guide"
+      example={guide_example}
+      text={@guide_text}
+      on.change={@guide_text = value}
+    >
       view hint() {
         "Give each question's heading, its weight and its full marks. An answer earns its mark times the weight."
       }
-      if @guide_text.is_blank() and not @headings.is_empty() {
-        <button type="button" class="small" on.click={@guide_text = guide.draft(@headings)}>
+      if @guide_text.is_blank() and not @questions.is_empty() {
+        <button type="button" class="small" on.click={@guide_text = guide.draft(@questions)}>
           <Icon name={icons.pencil_line}/>"Draft it from the headings"
         </button>
       }
@@ -82,7 +106,8 @@ view PasteBox(
   number: Int,
   label: Str,
   example: Str,
-  edit text: Text,
+  text: Str,
+  on.change: Text,
   hint: view(),
   children: view(),
 ) {
@@ -93,7 +118,7 @@ view PasteBox(
 
     contents = await Files.read_text(files.first() else return)
     @is_unreadable = contents is none
-    if contents is some(read) { @text = read }
+    if contents is some(read) { on.change(read) }
   }
 
   <uploads.DropZone class="panel paste" on.files={open(value)}>
@@ -103,8 +128,11 @@ view PasteBox(
       aria-label={label}
       placeholder={example}
       spellcheck="false"
-      value={edit @text}
-      on.input={@is_unreadable = false}
+      value={text}
+      on.input={
+        @is_unreadable = false
+        on.change(value)
+      }
     ></textarea>
     <div class="row">
       <uploads.FileButton
@@ -116,14 +144,42 @@ view PasteBox(
       >
         <Icon name={icons.file_up}/>"Open a CSV file"
       </uploads.FileButton>
+      if @is_unreadable {
+        <p class="alert danger" role="alert">
+          "That file isn't UTF-8 text. Save it as “CSV UTF-8”, or copy its cells and paste them."
+        </p>
+      }
       children()
     </div>
-    if @is_unreadable {
-      <p class="alert danger" role="alert">
-        "That file isn't UTF-8 text. Save it as “CSV UTF-8”, or copy its cells and paste them."
-      </p>
-    }
   </uploads.DropZone>
+}
+
+view NameColumns(sheet: Answers, edit name_ticks: Ticks) {
+  <fieldset class="names">
+    <legend>"Which columns hold the applicant's name?"</legend>
+    <div class="row">
+      for column, heading in sheet.headings key column {
+        <label>
+          <input
+            type="checkbox"
+            checked={@name_ticks.columns.has(Size(column))}
+            on.change={@name_ticks.set(column, checked)}
+          />
+          if heading.is_empty() { "Column {column + 1} (no heading)" } else { {heading} }
+        </label>
+      }
+    </div>
+    <p role="status">
+      name = sheet.first_applicant(@name_ticks.columns)
+      if @name_ticks.columns.is_empty() {
+        <span class="muted">"A name in a column that you don't tick isn't hidden."</span>
+      } else if name.is_empty() {
+        "The first applicant has no name in the ticked columns."
+      } else {
+        "The first applicant is " <strong>{name}</strong> "."
+      }
+    </p>
+  </fieldset>
 }
 
 view Summary(matched: Matched) {
