@@ -46,6 +46,8 @@ fn Answers.columns_where(self, is_wanted: fn(Str) -> Bool) -> List<Size> {
 
 // The ticked columns, in the sheet's order.
 fn Answers.name_columns(self, ticked: [Size]) -> List<Size> {
+  claim result == range_list(0, @headings.size).filter(column => ticked.has(column))
+
   var found = List<Size>()
   for column in 0..@headings.size {
     if ticked.has(column) { found.push(column) }
@@ -73,6 +75,8 @@ pub fn Answers.likely_questions(self, ticked: [Size]) -> List<Text> {
 }
 
 fn Answers.column_for(self, title: Str, ticked: [Size]) -> Size fails Problem {
+  claim if succeeds { result < @headings.size and not ticked.has(result) }
+
   columns = @columns_where(heading => sheet.is_same_heading(heading, title))
   if columns.any(column => ticked.has(column)) {
     fail Problem {
