@@ -64,3 +64,18 @@ test "a sheet that doesn't fit is refused, with the reason" {
   expect read("Name,Plan\nAda,a\nBen,b")
     .match_to(guide.read("name | 1 | 5"), [0], 1) fails Problem { .. }
 }
+
+test "any ticks are accepted, unless there are none or the guide has one of them" {
+  choice = each(0..32)
+  ticked = [0, 1, 2, 3, 4].filter(column => (choice >> column) % 2 == 1).map(column => Size(column))
+  message = problem("Name,Plan,Name,Need,\nAda,a,Lee,b,1\nBen,c,Osei,d,2", ticked: ticked)
+  if ticked.is_empty() {
+    expect message == nothing_ticked
+  } else if ticked.has(1) {
+    expect message.starts_with("“Plan” can't be scored")
+  } else if ticked.has(3) {
+    expect message.starts_with("“Need” can't be scored")
+  } else {
+    expect message == "none"
+  }
+}

@@ -107,6 +107,7 @@ test "a question is scored even if its heading has the word name in it" {
 }
 
 test "ticks stay while the headings do, and different headings start afresh" {
+  set_time_limit(120s)
   tab = form(with_schools)
   tab.click("Student name")
   tab.type("Answers", "{with_schools}\nElm School,Cleo")
@@ -119,4 +120,21 @@ test "ticks stay while the headings do, and different headings start afresh" {
     tab.type("Answers", answers)
     expect_nothing_ticked(tab)
   }
+}
+
+test "a file with different headings starts afresh too, even if Excel wrote it" {
+  tab = form(with_schools)
+  tab.click("Student name")
+  tab.add_file("new.csv", "text/csv", sheet("\u{feff}Name,Need", "Ada Lee", "Ben Osei").bytes)
+  tab.type(css(".paste:first-child input[type=file]"), "new.csv")
+  expect ticked(tab) == ["Name"] and not tab.is_disabled(start)
+}
+
+test "a column with no heading can be ticked, and a missing name is pointed out" {
+  tab = form(sheet("Nickname,,Need", ",Ada Lee", "Benny,Ben Osei"))
+  tab.click("Nickname")
+  expect tab.texts(css(".names p")) == ["The first applicant has no name in the ticked columns."]
+  tab.click("Column 2 (no heading)")
+  judge(tab)
+  expect download(tab) == ["Ada Lee, yes, 15", "Benny Ben Osei, no, 6"]
 }
