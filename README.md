@@ -11,12 +11,21 @@ It has no server, and keeps everything in the browser. It's written in Stet, who
 
 ## Using it
 
-1. **Paste** the answers from a spreadsheet, with a row of headings and a row for each applicant. Paste a guide whose questions match those headings, as in `Need | 3 | 5 | A specific gap in funding`, which is a weight of 3 and marks from 0 to 5. Or try the sample, where a stand-in can score a round for you.
+1. **Paste** the answers from a spreadsheet, with a row of headings and a row for each applicant, and tick the columns that hold the applicant's name. Paste a guide whose questions match those headings, as in `Need | 3 | 5 | A specific gap in funding`, which is a weight of 3 and marks from 0 to 5. Or try the sample, where a stand-in can score a round for you.
 2. **Read.** Each round is one question, in its own shuffled order, and those worth the most points come first. Click a mark or press its key. Z undoes.
 3. **Correct** a mark under Marks, where you can search the answers, or under Applicants.
 4. Under **Awards**, settle any tie, reveal the names, and print or download the results. Each early exit is explained there.
 
 The ⋯ menu changes the number of awards, downloads a backup, or erases everything.
+
+## Where names come from
+
+As soon as the answers can be read, their headings are listed beside them, for you to tick the columns that hold the applicant's name. **A name in a column that you didn't tick isn't hidden.**
+
+- A column starts ticked only if it's headed just "Name" and no other heading contains "name", ignoring case in both. With none ticked, the page won't start.
+- The name that's hidden in an applicant's answers, and revealed at the end, is the ticked cells of their own row, in the sheet's order, joined by spaces, with blank ones left out. The form shows the first applicant's.
+- A ticked column is never given to you to mark. A guide that has it is refused, and a drafted guide leaves it out. Any other column can be scored, whatever its heading. Ticking doesn't rewrite a guide that's already there, so tick before you draft.
+- Your ticks stay while the headings stay exactly the same, and different headings start afresh. While the box is empty or can't be read, as when a row is half typed, the ticks are kept for the next sheet that can be.
 
 ## Where the brief was silent
 
@@ -29,7 +38,7 @@ The ⋯ menu changes the number of awards, downloads a backup, or erases everyth
 
 ## The rules, and what's proved
 
-These are proved of the code in site/src/rules, for any marks, weights and number of applicants.
+These are proved of the code in site/src/rules and site/src/intake, for any marks, weights and number of applicants.
 
 | Rule | Where |
 |-|-|
@@ -40,13 +49,17 @@ These are proved of the code in site/src/rules, for any marks, weights and numbe
 | Those who are still in the running when the reading ends all have the same total, and there are awards for some of them but not for all. | ties.stet |
 | The winners are those who are safe, and the reader's picks from that tie. There are never more winners than awards, and exactly as many once it's decided. | judging.stet |
 | Giving, correcting or undoing a mark changes no other mark. | judging.stet |
+| If a sheet is accepted, some column is ticked, and each application's name is exactly the ticked cells of its own row, joined as above. | answers.stet |
+| If a sheet is accepted, each answer on an application is from that same row, and from a column that isn't ticked. | answers.stet |
+| Shuffling keeps each name with its own answers, and the name that's revealed is the one on that application. | competition.stet |
 | The name on an application is given to the rest of the page only while the awards are decided and the reader has asked for names. A backup file always has the names in it. | competition.stet |
 
 It's also proved, in app.stet, that the page erases a competition only after the reader has confirmed. That rests on Stet's experimental model of a page.
 
 ## What's only tested
 
-- Reading the pasted sheet and guide, and keeping each name with its own answers.
+- Reading the pasted sheet and guide, matching questions to headings, drafting a guide, and that a good sheet is accepted.
+- Which column starts ticked, when the ticks start afresh, and that the form passes on the ticks that it shows.
 - The shuffling, the order of the rounds, and that every answer which is asked for could alter the awards. That last is tried on small generated competitions.
 - Blacking out an applicant's own name, and email addresses, inside their answers. It misses a nickname, a lone name in lower case, and anything else that identifies someone.
 - The wording and counts in the explanations, and the downloaded results.
@@ -57,4 +70,4 @@ It's also proved, in app.stet, that the page erases a competition only after the
 
 In site/src, rules/ has the rules, with no vars or views. intake/ reads what's pasted, sample/ makes up the sample, desk.stet has the saved state, and views/ has the screens.
 
-The page uses Stet's look, data_table, tabs, dialog, menus, toasts, shortcuts, uploads and icons. It leaves out extra/undo, because the history of marks is saved with them, so that Undo outlasts a reload. It leaves out tooltips and the shortcuts' help sheet, because the few keys are shown under the marks.
+The page uses Stet's look, data_table, tabs, dialog, menus, toasts, shortcuts, uploads and icons. It leaves out extra/undo, because the history of marks is saved with them, so that Undo outlasts a reload. It leaves out tooltips and the shortcuts' help sheet, because the few keys are shown under the marks. It leaves out combobox's MultiSelect for the name's columns, because plain checkboxes keep every heading in sight.
