@@ -20,7 +20,11 @@ pub type Judging {
 
 pub Judging is Json
 
-pub fn Judging.new(take scores: Scores) -> Judging { Judging { scores } }
+pub fn Judging.new(take scores: Scores) -> Judging {
+  claim result.scores == scores and result.history.is_empty() and result.picks.is_empty()
+
+  Judging { scores }
+}
 
 pub fn awards_left(scores: Scores) -> Int {
   scores.awards - scores.standings().count(it => it == :safe)
@@ -51,9 +55,21 @@ pub fn Judging.give(edit self, cell: Cell, mark: Mark) {
     identical(self, old self)
   }
 
+  claim has_given(old self, self, cell, mark)
+
   if not @scores.allows(cell, mark) or @scores.mark(cell) == mark { return }
   @history.push(Entry { cell, before: @scores.mark(cell) })
   @set(cell, mark)
+}
+
+// A mark that changes anything goes into the history, with the one that Undo will restore.
+pub spec fn has_given(before: Judging, after: Judging, cell: Cell, mark: Mark) -> Bool {
+  if before.scores.allows(cell, mark) and before.scores.mark(cell) != mark {
+    has_set(before, after, cell, mark)
+      and after.history == before.history + [Entry { cell, before: before.scores.mark(cell) }]
+  } else {
+    identical(after, before)
+  }
 }
 
 // Takes back the latest mark or correction.
@@ -64,8 +80,40 @@ pub fn Judging.undo(edit self) {
     identical(self, old self)
   }
 
+  claim has_undone(old self, self)
+
   entry = @history.pop() else return
   @set(entry.cell, entry.before)
+}
+
+pub spec fn has_undone(before: Judging, after: Judging) -> Bool {
+  entry = before.history.last() else return identical(after, before)
+  has_set(before, after, entry.cell, entry.before) and before.history == after.history + [entry]
+}
+
+// One mark has changed. The picks stay just if every standing does, and nothing is left to read.
+pub spec fn has_set(before: Judging, after: Judging, cell: Cell, mark: Mark?) -> Bool {
+  is_same_tie =
+    after.scores.standings() == before.scores.standings() and after.scores.is_reading_over()
+  has_only_changed(before.scores, after.scores, cell)
+    and after.scores.has(cell)
+    and after.scores.mark(cell) == mark
+    and if is_same_tie { after.picks == before.picks } else { after.picks.is_empty() }
+}
+
+// A slip can always be taken back, and leaves no trace in the marks or their history.
+pub proof fn undo_takes_back_a_mark(
+  before: Judging,
+  marked: Judging,
+  after: Judging,
+  cell: Cell,
+  mark: Mark,
+) {
+  require has_given(before, marked, cell, mark) and marked != before and has_undone(marked, after)
+  claim after.history == before.history
+  claim every other: Cell {
+    if before.scores.has(other) { after.scores.mark(other) == before.scores.mark(other) }
+  }
 }
 
 pub spec fn has_only_changed(before: Scores, after: Scores, cell: Cell) -> Bool {
@@ -91,35 +139,63 @@ fn Judging.set(edit self, cell: Cell, mark: Mark?) {
 pub fn Judging.set_awards(edit self, awards: Int) {
   claim @scores.marks == (old @scores).marks and @scores.scales == (old @scores).scales
   claim if 1 <= awards < @scores.marks.size { @scores.awards == awards }
+  claim has_set_awards(old self, self, awards)
 
   if awards == @scores.awards or not (1 <= awards < @scores.marks.size) { return }
   @picks.clear()
   @scores.set_awards(awards)
 }
 
+pub spec fn has_set_awards(before: Judging, after: Judging, awards: Int) -> Bool {
+  if 1 <= awards < before.scores.marks.size and awards != before.scores.awards {
+    after.scores.awards == awards
+      and after.scores.marks == before.scores.marks
+      and after.scores.scales == before.scores.scales
+      and after.history == before.history
+      and after.picks.is_empty()
+  } else {
+    identical(after, before)
+  }
+}
+
 // Gives one of the awards that are left to someone in the tie. Any other pick is ignored.
 pub fn Judging.pick(edit self, who: Size) {
-  claim identical(@scores, old @scores)
-  spec is_allowed = (old self).stage() == :tie
-    and (old @scores).standings().get(who) == :open
-    and not (old @picks).has(who)
-  claim @picks == if is_allowed { old @picks + [who] } else { old @picks }
+  claim has_picked(old self, self, who)
 
   picks = @picks + [who]
   if can_pick_all(@scores, picks) { @picks = picks }
 }
 
+pub spec fn has_picked(before: Judging, after: Judging, who: Size) -> Bool {
+  is_allowed = before.stage() == :tie
+    and before.scores.standings().get(who) == :open
+    and not before.picks.has(who)
+  identical(after.scores, before.scores)
+    and after.history == before.history
+    and after.picks == if is_allowed { before.picks + [who] } else { before.picks }
+}
+
 pub fn Judging.unpick(edit self, who: Size) {
-  claim identical(@scores, old @scores)
-  claim @picks == (old @picks).filter(other => other != who)
+  claim has_unpicked(old self, self, who)
 
   @picks.retain(other => other != who)
+}
+
+pub spec fn has_unpicked(before: Judging, after: Judging, who: Size) -> Bool {
+  identical(after.scores, before.scores)
+    and after.history == before.history
+    and after.picks == before.picks.filter(other => other != who)
 }
 
 // The winners so far. Nobody in a tie is among them unless the reader has picked them.
 pub fn Judging.winners(self) -> List<Size> {
   claim every who: Size {
     result.has(who) == (@scores.standings().get(who) == :safe or @picks.has(who))
+  }
+
+  // Nobody who's out gets an award, and nobody gets two.
+  claim every who in result {
+    @scores.standings().get(who) is some(:safe | :open) and result.count(other => other == who) == 1
   }
 
   claim result.size <= @scores.awards
@@ -141,6 +217,7 @@ pub fn Judging.tied(self) -> List<Size> {
 fn with_standing(standings: [Standing], wanted: Standing) -> List<Size> {
   claim every who: Size { result.has(who) == (standings.get(who) == wanted) }
   claim result.size == standings.count(it => it == wanted)
+  claim every who: Size { result.count(other => other == who) <= 1 }
 
   var found = List<Size>()
   for who, place in standings {

@@ -65,3 +65,27 @@ test "picks go when the number of awards changes" {
   judging.set_awards(3)
   expect judging.picks == [] and judging.stage() == :tie
 }
+
+test "a number of awards that leaves nothing to decide changes nothing" {
+  var judging = judged([3, 5, 3, 1, 3])
+  judging.pick(2)
+  before = judging
+  judging.set_awards(each(-1, 0, 5, 6))
+  expect judging == before
+}
+
+test "picks go if Undo leaves something to read, even though no standing changes" {
+  var judging = judged([3, 3, 3, 3, 3])
+  judging.pick(2)
+  standings = judging.scores.standings()
+  judging.undo()
+  expect judging.scores.standings() == standings and judging.picks == []
+}
+
+test "Undo doesn't bring back the picks that a correction cleared" {
+  var judging = judged([3, 5, 3, 1, 3])
+  judging.pick(2)
+  judging.give(only_answer(3), 3)
+  judging.undo()
+  expect judging == judged([3, 5, 3, 1, 3])
+}

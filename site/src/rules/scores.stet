@@ -61,6 +61,13 @@ pub fn Scores.has(self, cell: Cell) -> Bool {
 }
 
 pub fn Scores.allows(self, cell: Cell, mark: Mark?) -> Bool {
+  // Each answer can have any mark up to and including full marks, or none, and nothing else can.
+  claim result == match (@marks.get(cell.applicant), @scales.get(cell.question), mark) {
+    (some(_), some(scale), some(given)) => given <= scale.full_marks
+    (some(_), some(_), none) => true
+    else => false
+  }
+
   @has(cell) and (mark else 0) <= @scales[cell.question].full_marks
 }
 
