@@ -44,6 +44,17 @@ pub fn Competition.new(take plan: Plan, seed: u32, is_sample: Bool = false) -> C
   require plan.applications.all(application => application.answers.size == plan.questions.size)
   claim is_permutation(result.applications, plan.applications)
 
+  // The questions, weights, full marks and number of awards are the plan's.
+  claim result.questions == plan.questions and result.judging.scores.scales == plan.scales
+  claim result.judging.scores.awards == plan.awards and result.is_sample == is_sample
+
+  // It begins with the names hidden, and nothing marked or picked.
+  claim not result.shows_names
+  claim result.judging.history.is_empty() and result.judging.picks.is_empty()
+  claim every row in result.judging.scores.marks {
+    every mark in row { mark is none }
+  }
+
   var applications = plan.applications, generator = random.stream(seed, -1)
   generator.shuffle(edit applications)
   unread = Judging(Scores(plan.scales, applications.size, plan.awards))
@@ -63,6 +74,24 @@ pub type Move =
 // A move that unsettles the awards hides the names again.
 pub fn Competition.apply(edit self, move: Move) {
   claim if @shows_names { old @shows_names or move == :show_names }
+  claim @shows_names == match move {
+    :show_names => @judging.stage() == :decided
+    :hide_names => false
+    else => old @shows_names and @judging.stage() == :decided
+  }
+
+  // Each move reaches the judging, apart from showing and hiding names, which leave it alone.
+  claim match move {
+    :give(cell, mark) => judging.has_given(old @judging, @judging, cell, mark)
+    :undo => judging.has_undone(old @judging, @judging)
+    :pick(who) => judging.has_picked(old @judging, @judging, who)
+    :unpick(who) => judging.has_unpicked(old @judging, @judging, who)
+    :set_awards(count) => judging.has_set_awards(old @judging, @judging, count)
+    :show_names | :hide_names => identical(@judging, old @judging)
+  }
+
+  // No move changes the applications, the questions or the order of the reading.
+  claim identical(self, Competition { ..old self, judging: @judging, shows_names: @shows_names })
 
   var wants_names = replace(edit @shows_names, false)
   match move {
@@ -78,7 +107,15 @@ pub fn Competition.apply(edit self, move: Move) {
   @shows_names = wants_names and @judging.stage() == :decided
 }
 
-pub fn Competition.next_answer(self) -> Cell? { rounds.next_answer(@judging.scores, @seed) }
+pub fn Competition.next_answer(self) -> Cell? {
+  claim (result is not none) == (@judging.stage() == :reading)
+  claim if result is some(cell) { rounds.needs_reading(@judging.scores, cell) }
+
+  // The reader is never asked for a mark while the names are showing.
+  claim if @shows_names { result is none }
+
+  rounds.next_answer(@judging.scores, @seed)
+}
 
 pub fn Competition.person(self, who: Size) -> Person? {
   claim (result is not none) == @shows_names
@@ -89,6 +126,12 @@ pub fn Competition.person(self, who: Size) -> Person? {
 }
 
 pub fn Competition.answer(self, cell: Cell) -> Text {
+  // It's that cell's answer, and the name that's hidden in it is its own writer's.
+  spec writer = @applications[cell.applicant]
+  spec written = writer.answers[cell.question]
+  claim if @shows_names { result == written }
+  claim if not @shows_names { result == masking.hide_name(written, writer.person.name) }
+
   application = @applications[cell.applicant]
   text = application.answers[cell.question]
   if @shows_names { text } else { masking.hide_name(text, application.person.name) }
@@ -98,6 +141,10 @@ pub fn Competition.answer(self, cell: Cell) -> Text {
 pub fn code(who: Size) -> Text { "No. {(who + 1).zero_pad(3)}" }
 
 pub fn Competition.label(self, who: Size) -> Text {
+  spec name = @applications[who].person.name
+  claim if not @shows_names { result == code(who) }
+  claim if @shows_names and not name.is_empty() { result == name }
+
   person = @person(who) else return code(who)
   if person.name.is_empty() { "No name (row {person.row})" } else { person.name }
 }

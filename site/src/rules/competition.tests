@@ -1,8 +1,8 @@
-fn three_for_one_award(seed: u32) -> Competition {
-  applications = ["Ada", "Ben", "Cleo"].map(name => Application {
-    person: Person { name, row: 2 },
-    answers: ["I am {name}."],
-  })
+const three_names: List<Text> = ["Ada", "Ben", "Cleo"]
+
+fn for_one_award(names: [Text], seed: u32) -> Competition {
+  applications =
+    names.map(name => Application { person: Person { name, row: 2 }, answers: ["I am {name}."] })
 
   plan = Plan {
     questions: [Question { title: "Who are you?", guidance: "" }],
@@ -16,8 +16,8 @@ fn three_for_one_award(seed: u32) -> Competition {
 
 fn answer_of(applicant: Size) -> Cell { Cell { applicant, question: 0 } }
 
-fn judged(marks: [Mark], seed: u32 = 1) -> Competition {
-  var competition = three_for_one_award(seed)
+fn judged(marks: [Mark], seed: u32 = 1, names: [Text] = three_names) -> Competition {
+  var competition = for_one_award(names, seed)
   for who, mark in marks { competition.apply(:give(answer_of(who), mark)) }
 
   competition.apply(:show_names)
@@ -54,4 +54,11 @@ test "names are hidden again only by a correction that unsettles the awards" {
 test "a competition reads back as it was saved" {
   competition = judged([4, 2, 1])
   expect json.try_decode<Competition>(json.encode(competition)) == competition
+}
+
+test "someone with no name goes by their row, but only once the names are revealed" {
+  var competition = judged([4, 2], names: ["", ""])
+  expect competition.label(0) == "No name (row 2)"
+  competition.apply(:hide_names)
+  expect competition.label(0) == "No. 001"
 }
