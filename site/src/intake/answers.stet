@@ -13,6 +13,11 @@ pub const nothing_ticked =
 pub data Answers { headings: List<Text>, rows: List<Row> }
 
 pub fn read(text: Str) -> Answers fails Problem {
+  claim if succeeds { not result.rows.is_empty() }
+  claim if succeeds {
+    every row in result.rows { row.cells.size == result.headings.size }
+  }
+
   var rows = sheet.rows(text)
   if rows.size < 2 {
     fail Problem {
@@ -74,8 +79,19 @@ pub fn Answers.likely_questions(self, ticked: [Size]) -> List<Text> {
   @headings.filter(heading => not heading.is_empty() and not is_among(heading, personal))
 }
 
+// The columns that have this question's title as their heading.
+spec fn Answers.headed(self, title: Str) -> [Int] {
+  range_list(0, @headings.size).filter(column => sheet.is_same_heading(@headings[column], title))
+}
+
+spec fn Answers.can_score(self, title: Str, ticked: [Size]) -> Bool {
+  @headed(title) is [column] and not ticked.has(column)
+}
+
 fn Answers.column_for(self, title: Str, ticked: [Size]) -> Size fails Problem {
   claim if succeeds { result < @headings.size and not ticked.has(result) }
+  claim if succeeds { @headed(title) == [result] }
+  claim succeeds == @can_score(title, ticked)
 
   columns = @columns_where(heading => sheet.is_same_heading(heading, title))
   if columns.any(column => ticked.has(column)) {
@@ -102,6 +118,35 @@ pub fn Answers.match_to(self, criteria: [Criterion], ticked: [Size], awards: Int
   claim if succeeds { 1 <= result.plan.awards < result.plan.applications.size }
   claim if succeeds { result.plan.applications.size == @rows.size }
   claim if ticked.is_empty() { fails }
+
+  // A sheet is refused only for want of a name, of one column for a question, or of a contest.
+  spec has_name = any column in ticked { column < @headings.size }
+  spec has_questions = every criterion in criteria { @can_score(criterion.title, ticked) }
+  claim succeeds == (has_name and has_questions and 1 <= awards < @rows.size)
+
+  // The plan has the guide's questions, each with its own weight and full marks, and these awards.
+  claim if succeeds {
+    result.plan.awards == awards
+      and result.plan.questions.size == criteria.size
+      and result.plan.scales.size == criteria.size
+      and every question, criterion in criteria {
+        result.plan.questions[question].title == criterion.title
+          and result.plan.questions[question].guidance == criterion.guidance
+          and result.plan.scales[question] == criterion.scale
+      }
+  }
+
+  // Each application has its row's number, and for each question the cell under that heading.
+  claim if succeeds {
+    every at, row in @rows {
+      result.plan.applications[at].person.row == row.number
+        and result.plan.applications[at].answers.size == criteria.size
+        and every question, criterion in criteria {
+          @headed(criterion.title) is [column]
+            and result.plan.applications[at].answers[question] == row.cell(column)
+        }
+    }
+  }
 
   // A name is exactly the ticked cells of its own row, in the sheet's order, less the blank ones.
   claim if succeeds {

@@ -26,5 +26,7 @@ pub fn Ticks.set(edit self, column: Size, is_ticked: Bool) {
 
 // Call this with the headings of each sheet that's read.
 pub fn Ticks.follow(edit self, headings: [Text]) {
+  claim self == if headings == old @headings { old self } else { Ticks(headings) }
+
   if headings != @headings { self = Ticks(headings) }
 }
