@@ -28,6 +28,17 @@ pub data Account {
 // Everyone's account, with the leaders first.
 pub fn of(judging: Judging) -> List<Account> {
   claim every account in result { is_accurate(account, judging.scores) }
+  claim every account in result { has_true_counts(account, judging.scores) }
+  claim every account in result { has_true_status(account, judging) }
+
+  // There's just one account for each applicant.
+  claim is_permutation(result.map(it => Int(it.who)), range_list(0, judging.scores.marks.size))
+
+  // Nobody has an answer skipped without being among the early exits, and nobody else is among
+  // them.
+  claim every account in result {
+    account.is_early_exit() == has_skipped_answer(judging.scores, account.who)
+  }
 
   (field, standings, stage) = (judging.scores.field(), judging.scores.standings(), judging.stage())
   var found = List<Account>()
@@ -53,6 +64,32 @@ spec fn is_accurate(account: Account, scores: Scores) -> Bool {
     and (account.status == :safe) == (account.rivals < scores.awards)
 }
 
+spec fn has_true_counts(account: Account, scores: Scores) -> Bool {
+  row = scores.marks.get(account.who) else return false
+  others = scores.field()[..account.who] + scores.field()[account.who + 1..]
+  account.unread == row.count(mark => mark is none)
+    and account.ahead == others.count(other => other.low > account.reach.high)
+    and account.rivals == others.count(other => other.high >= account.reach.low)
+}
+
+spec fn has_true_status(account: Account, judging: Judging) -> Bool {
+  is_picked = judging.picks.has(account.who)
+  judging.scores.standings().get(account.who) == account.standing and match account.status {
+    :safe => account.standing == :safe
+    :out => account.standing == :out
+    :running => account.standing == :open and judging.stage() == :reading
+    :picked => account.standing == :open and is_picked
+    :tied => account.standing == :open and not is_picked and judging.stage() == :tie
+    :passed_over => account.standing == :open and not is_picked and judging.stage() == :decided
+  }
+}
+
+// Their place is certain, though one of their answers is unread.
+spec fn has_skipped_answer(scores: Scores, who: Size) -> Bool {
+  row = scores.marks.get(who) else return false
+  scores.standings()[who] != :open and any mark in row { mark is none }
+}
+
 table status(standing: Standing, stage: judging.Stage, is_picked: Bool) -> Status {
   :safe | _        | _     => :safe
   :out  | _        | _     => :out
@@ -63,6 +100,23 @@ table status(standing: Standing, stage: judging.Stage, is_picked: Bool) -> Statu
 }
 
 pub fn Account.is_early_exit(self) -> Bool { @standing != :open and @unread > 0 }
+
+// Many applicants leave with just the same figures, so each reason is given once.
+pub fn exits_by_reason(everyone: [Account], awards: Int) -> Map<Text, List<Account>> {
+  claim every account in everyone {
+    if account.is_early_exit() {
+      any _, group in result { group.has(account) }
+    }
+  }
+
+  claim every reason, group in result {
+    every account in group {
+      everyone.has(account) and account.is_early_exit() and account.reason(awards) == reason
+    }
+  }
+
+  everyone.filter(account => account.is_early_exit()).group_by(account => account.reason(awards))
+}
 
 pub fn Account.total(self) -> Text {
   if @unread == 0 { "{@reach.low}" } else { "{@reach.low}–{@reach.high}" }

@@ -41,3 +41,14 @@ test "a tie is put down to the reader" {
 test "someone who matches a winner counts as a rival" {
   expect reasons(judged([[5, 0], [5, 0], [0]], 2))[0].contains("Only 1 other can reach that")
 }
+
+test "a reason counts several unread answers, and a single award" {
+  scales = [10, 1, 1].map(weight => Scale { weight, full_marks: 1 })
+  var judging = Judging(Scores(scales, 2, 1))
+  judging.give(Cell { applicant: 0, question: 0 }, 0)
+  judging.give(Cell { applicant: 1, question: 0 }, 1)
+  expect reasons(judging) == [
+    "1 (10–12) Has 10 points even with zero on the 2 unread answers. Nobody else can reach that, and there is 1 award.",
+    "0 (0–2) Full marks on the 2 unread answers would raise 0 points to 2, but 1 other has more than that already, and there is 1 award.",
+  ]
+}

@@ -90,6 +90,15 @@ test "each early exit is explained, whether it's a winner's or not" {
   expect tab.texts(css(".dossier .answer")) == ["Books 1"]
 }
 
+test "early exits with the same figures are all listed, under one reason" {
+  tab = start(answers: five_applicants.replace("Laptop 2", "Laptop 1"))
+  _ = read(tab)
+  tab.click("See the winners")
+  tab.click("Reveal the names")
+  expect tab.is_visible("3 early exits") and tab.texts(css(".exit .standing")) == ["Safe", "Out"]
+  expect tab.texts(css(".exit:last-child button")).sorted() == ["Dev Rao", "Eva Stone"]
+}
+
 fn download(tab: BrowserTab) -> List<List<Text>> {
   tab.click("Download the results")
   csv.rows(tab.downloads().last()?.text() else "", ',')
