@@ -110,6 +110,7 @@ pub fn Competition.apply(edit self, move: Move) {
 pub fn Competition.next_answer(self) -> Cell? {
   claim (result is not none) == (@judging.stage() == :reading)
   claim if result is some(cell) { rounds.needs_reading(@judging.scores, cell) }
+  claim if result is some(cell) { rounds.is_current_round(@judging.scores, cell.question) }
 
   // The reader is never asked for a mark while the names are showing.
   claim if @shows_names { result is none }

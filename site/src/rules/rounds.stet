@@ -1,6 +1,6 @@
 // Which answer to read next. A round is one question, read across everyone who is still open.
 import random
-import ./scores { Cell, Scores }
+import ./scores { Cell, Scale, Scores }
 import ./standing { Standing }
 
 // The questions in the order they're read. Those worth the most points come first, since they
@@ -8,11 +8,30 @@ import ./standing { Standing }
 pub fn order(scores: Scores) -> List<Size> {
   claim every question in 0..scores.scales.size { result.has(question) }
   claim every question in result { question < scores.scales.size }
+  claim result.size == scores.scales.size
+  claim every later in 0..result.size {
+    every earlier in 0..later { comes_before(scores.scales, result[earlier], result[later]) }
+  }
 
   var questions = List<Size>()
   for question in 0..scores.scales.size { questions.push(question) }
 
   questions.sorted_by(question => -scores.scales[question].most_points())
+}
+
+// Questions that are worth the same go in the guide's order.
+spec fn comes_before(scales: [Scale], first: Size, second: Size) -> Bool {
+  worth = scales.map(scale => scale.weight * scale.full_marks)
+  worth[first] > worth[second] or (worth[first] == worth[second] and first < second)
+}
+
+// No earlier round has anything left to read.
+pub spec fn is_current_round(scores: Scores, question: Size) -> Bool {
+  every cell: Cell {
+    if needs_reading(scores, cell) {
+      cell.question == question or comes_before(scores.scales, question, cell.question)
+    }
+  }
 }
 
 pub spec fn needs_reading(scores: Scores, cell: Cell) -> Bool {
@@ -26,6 +45,9 @@ fn waiting(scores: Scores, standings: [Standing], question: Size) -> List<Size> 
     result.has(who)
       == (who < standings.size and standings[who] == :open and scores.marks[who][question] is none)
   }
+
+  claim result.size == range_list(0, standings.size)
+    .count(who => standings[who] == :open and scores.marks[who][question] is none)
 
   var found = List<Size>()
   for who, row in scores.marks {
@@ -44,6 +66,7 @@ fn lot(seed: u32, cell: Cell) -> u64 {
 
 pub fn next_answer(scores: Scores, seed: u32) -> Cell? {
   claim if result is some(cell) { needs_reading(scores, cell) }
+  claim if result is some(cell) { is_current_round(scores, cell.question) }
   claim if result is none {
     every cell: Cell { not needs_reading(scores, cell) }
   }
@@ -62,6 +85,11 @@ pub fn next_answer(scores: Scores, seed: u32) -> Cell? {
 pub data Tally { read: Int, waiting: Int, skipped: Int }
 
 pub fn tally(scores: Scores, standings: [Standing], question: Size) -> Tally {
+  spec unread = range_list(0, scores.marks.size).filter(who => scores.marks[who][question] is none)
+  claim result.read == scores.marks.size - unread.size
+  claim result.waiting == unread.count(who => standings[who] == :open)
+  claim result.skipped == unread.count(who => standings[who] != :open)
+
   read = scores.marks.count(row => row[question] is not none)
   to_read = waiting(scores, standings, question).size
   Tally { read, waiting: to_read, skipped: scores.marks.size - read - to_read }

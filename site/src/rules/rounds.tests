@@ -1,4 +1,4 @@
-import ./scores { Mark, Scale }
+import ./scores { Mark }
 
 const light_then_heavy: List<Scale> = [
   Scale { weight: 3, full_marks: 1 },

@@ -147,7 +147,15 @@ pub fn Scores.standings(self) -> List<Standing> {
   standing.standings(@field(), @awards)
 }
 
-pub fn Scores.cutoffs(self) -> Cutoffs { standing.cutoffs(@field(), @awards) }
+pub fn Scores.cutoffs(self) -> Cutoffs {
+  // The two lines that the page draws agree with everyone's standing.
+  claim every who, reach in @field() {
+    (@standings()[who] == :out) == (reach.high < result.floor)
+      and (@standings()[who] == :safe) == (reach.low > result.ceiling)
+  }
+
+  standing.cutoffs(@field(), @awards)
+}
 
 pub fn Scores.most_points(self) -> Int { @scales.sum(scale => scale.most_points()) }
 
