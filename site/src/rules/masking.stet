@@ -6,23 +6,63 @@ import unicode
 pub const mask = "[hidden]"
 
 pub fn hide_name(answer: Str, name: Str) -> Text {
-  parts = runs(name, unicode.is_letter)
-    .filter(run => starts_with(run, unicode.is_letter) and run.char_count() > 1)
   var text = hide_addresses(answer)
 
   // A script with no capitals may have no spaces either, so such a name is hidden anywhere.
-  for part in parts {
-    if not starts_with(part, c => unicode.is_upper(c) or unicode.is_lower(c)) {
-      text = text.replace(part, mask)
+  for spelling in spellings_without_capitals(name) { text = text.replace(spelling, mask) }
+
+  parts = words(name, is_in_spaced_word).filter(part => not is_initial(part))
+  hide_words(text, parts.map(part => text_search.fold(part)))
+}
+
+// A lone character turns up in too many other words, so it's hidden only beside another part.
+fn spellings_without_capitals(name: Str) -> List<Text> {
+  parts = words(name, is_in_word).filter(part => not starts_with(part, has_capitals))
+  var found = List<Text>()
+  for at, first in parts {
+    for other, second in parts {
+      if at != other and (is_initial(first) or is_initial(second)) {
+        found.extend(["{first}{second}", "{first} {second}"])
+      }
     }
   }
 
-  hide_words(text, parts.map(part => text_search.fold(part)))
+  for part in parts {
+    if not is_initial(part) { found.push(part) }
+  }
+
+  found
+}
+
+fn words(name: Str, is_inside: fn(Char) -> Bool) -> List<Str> {
+  runs(name, is_inside).filter(run => starts_with(run, is_inside))
+}
+
+fn is_initial(part: Str) -> Bool { unicode.grapheme_count(part) <= 1 }
+
+// Unicode counts Georgian as lower case, but its names don't begin with a capital.
+fn has_capitals(c: Char) -> Bool {
+  (unicode.is_upper(c) or unicode.is_lower(c)) and unicode.script(c) != :georgian
+}
+
+// A combining mark is an accent, or in scripts such as Devanagari and Thai, a vowel.
+fn is_in_word(c: Char) -> Bool { unicode.is_letter(c) or unicode.mark_category(c) is not none }
+
+// These scripts run straight on into a name in another, so a word ends where they begin.
+fn is_in_spaced_word(c: Char) -> Bool {
+  if c <= '~' { return c is 'a'..='z' | 'A'..='Z' }
+  is_in_word(c)
+    and unicode.script(c) is not :han | :hiragana | :katakana | :hangul | :thai | :lao | :khmer
+      | :myanmar
+}
+
+fn is_in_address(c: Char) -> Bool {
+  is_in_spaced_word(c) or c is '0'..='9' | '@' | '.' | '_' | '-' | '+' | '\''
 }
 
 fn hide_addresses(text: Str) -> Text {
   var hidden = ""
-  for run in runs(text, c => c is 'a'..='z' | 'A'..='Z' | '0'..='9' | '@' | '.' | '_' | '-' | '+') {
+  for run in runs(text, is_in_address) {
     hidden.add(if run.has('@') and run.chars.any(unicode.is_letter) { mask } else { run })
   }
 
@@ -32,7 +72,7 @@ fn hide_addresses(text: Str) -> Text {
 // Hiding every "will" or "hope" would spoil the answer and give the name away. So a word in lower
 // case is hidden only if it's next to another part of the name.
 fn hide_words(text: Str, name_parts: [Text]) -> Text {
-  pieces = runs(text, unicode.is_letter)
+  pieces = runs(text, is_in_spaced_word)
   is_part = pieces.map(piece => name_parts.has(text_search.fold(piece)))
   var hidden = ""
   for at, piece in pieces {

@@ -13,3 +13,41 @@ expect hide_name("", "Ada Lee") == ""
 test "with no name or address to hide, an answer is left as it was" (answer: Text) {
   if not answer.has('@') { expect hide_name(answer, "") == answer }
 }
+
+test "a name is hidden whole, in any script" {
+  name = each(
+    "सीता",
+    "शर्मा",
+    "முருகன்",
+    "สมศักดิ์",
+    "გიორგი",
+    "مُحَمَّد",
+    "Ольга",
+    "Adéṣọ̀lá",
+    "Kaʻiulani",
+    "佐々木",
+  )
+  expect hide_name("I am {name}.", "{name} Lee") == "I am [hidden]."
+}
+
+test "an accent can be a character of its own, in the name or in the answer" {
+  (written, name) = (each("Müller", "Mu\u{308}ller"), each("Müller", "Mu\u{308}ller"))
+  expect hide_name("The {written} farm", name) == "The [hidden] farm"
+}
+
+test "a surname of one character is hidden beside the given name, and left alone elsewhere" {
+  name = each("王 明", "明 王")
+  expect hide_name("我是王明。王 明。明天去王府井。", name)
+    == "我是[hidden]。[hidden]。明天去王府井。"
+  expect hide_name("저는 김민수입니다", "김 민수") == "저는 [hidden]입니다"
+}
+
+test "a name or an address is found in a script that has no spaces" {
+  expect hide_name("我是Ada Lee的", "Ada Lee") == "我是[hidden] [hidden]的"
+  expect hide_name("请写信给al@example.org谢谢", "Ada Lee") == "请写信给[hidden]谢谢"
+}
+
+test "an address is hidden whole, even with an accent or an apostrophe" {
+  address = each("josé@example.org", "al@münchen.example", "sean.o'brien@example.org")
+  expect hide_name("Write to {address} soon", "Ada Lee") == "Write to [hidden] soon"
+}
