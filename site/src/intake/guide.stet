@@ -36,8 +36,12 @@ pub fn read(text: Str) -> List<Criterion> fails Problem {
   criteria
 }
 
+const number_starts = ascii_set("0123456789+-.")
+
 fn is_header(row: Row) -> Bool {
-  [row.cell(1), row.cell(2)].all(cell => cell.bytes.first() is some(first) and not first.is_digit())
+  [row.cell(1), row.cell(2)].all(
+    cell => cell.bytes.first() is some(first) and not number_starts.has(first)
+  )
 }
 
 fn read_criterion(row: Row, is_split_at_commas: Bool) -> Criterion fails Problem {

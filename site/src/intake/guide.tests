@@ -35,3 +35,31 @@ test "a draft reads back, even if a heading has a bar or a line break" {
   expect summary(draft(["Need", "Work | study\nplans"]))
     == ["Need: 1 × 5 []", "Work study plans: 1 × 5 []"]
 }
+
+test "a first question whose numbers have signs isn't dropped as a header" {
+  expect summary("Need | +3 | +5\nPlan | +1 | +4") == ["Need: 3 × 5 []", "Plan: 1 × 4 []"]
+  expect summary("Need | -3 | -5\nPlan | 1 | 4")[0].starts_with("The weight of “Need” has to be")
+}
+
+test "a row that's half typed is the one that's named" {
+  expect summary("Need | 3 | 5 | Rent, food\nPlan")[0].starts_with("Row 2 needs a question")
+}
+
+test "each question keeps its own weight and full marks, however the guide is laid out" (
+  scales: [Scale; 3],
+) {
+  between = each(" | ", "\t", ",", ";")
+  header = each("", "Question/Weight/Out of\n", "Question/Out of/Weight\n")
+  var text: Text = header
+  for at, scale in scales {
+    var numbers = [Int(scale.weight), Int(scale.full_marks)]
+    if header.ends_with("Weight\n") { numbers.reverse() }
+    text.add("Essay {at}/{numbers[0]}/{numbers[1]}/Hint {at}\n")
+  }
+
+  expect read(text.replace("/", between)) == List.filled_by(3, at => Criterion {
+    title: "Essay {at}",
+    scale: scales[at],
+    guidance: "Hint {at}",
+  })
+}

@@ -16,9 +16,15 @@ pub fn Row.cell(self, column: Size) -> Str {
 }
 
 pub fn separator(text: Str) -> csv.Separator {
-  (first_line, _) = text.trim().cut('\n')
+  lines = text.lines()
+  first_line = lines.first_where(line => not line.is_blank()) else return ','
   if first_line.has('\t') { return '\t' }
-  if first_line.contains(" | ") { '|' } else { csv.guess_separator(text) }
+  guess = csv.guess_separator(text)
+  if not first_line.contains(" | ") { return guess }
+
+  // The bar is only part of a heading if another row is split without one.
+  is_file = first_line.has(guess) and lines.any(line => line.has(guess) and not line.has('|'))
+  if is_file { guess } else { '|' }
 }
 
 // The rows that have anything in them, with their cells trimmed.
