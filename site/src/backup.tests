@@ -42,3 +42,39 @@ test "erasing asks first, and then lasts" {
   tab.click("Try 200 sample applications")
   expect shown(tab) is not none
 }
+
+// Ada has won one of two awards, and Ben has been picked from a tie with Cleo for the other.
+const decided =
+  `{"questions":[{"title":"Need","guidance":""}],"shows_names":true,"is_sample":false,`
+    + `"judging":{"scores":{"scales":[{"weight":3,"full_marks":5}],"awards":2,"marks":[[5],[3],[3]]},`
+    + `"history":[{"cell":{"applicant":2,"question":0},"before":1}],"picks":[1]},"applications":[`
+    + `{"person":{"name":"Ada","row":2},"answers":["Rent"]},`
+    + `{"person":{"name":"Ben","row":3},"answers":["Fees"]},`
+    + `{"person":{"name":"Cleo","row":4},"answers":["Books"]}],"seed":1}`
+
+test "a backup that was made earlier opens with its winners" {
+  laptop = open_backup(decided)
+  laptop.click("See the winners")
+  expect laptop.texts(css(".winner strong, .points")) == ["Ada", "15 of 15", "Ben", "9 of 15"]
+}
+
+// The proofs take these rules for granted of every competition, including one from a file.
+test "a backup is refused for each rule that it can break" {
+  (sound, broken) = each(
+    (`"picks":[1]`, `"picks":[1,2]`),
+    (`"picks":[1]`, `"picks":[0]`),
+    (`"picks":[1]`, `"picks":[3]`),
+    (`"picks":[1]`, `"picks":[]`),
+    (`"awards":2`, `"awards":3`),
+    (`"weight":3`, `"weight":2.5`),
+    ("[[5]", "[[6]"),
+    ("[[5]", "[[5,0]"),
+    (`"before":1`, `"before":6`),
+    (`"applicant":2`, `"applicant":3`),
+    (`["Rent"]`, "[]"),
+    (`{"person":{"name":"Ada","row":2},"answers":["Rent"]},`, ""),
+  )
+  laptop = open_backup(decided.replace(sound, broken))
+  expect laptop.has_text(css(".toasts"), "That file isn't a backup")
+  expect laptop.is_visible("Paste the answers to begin.")
+}

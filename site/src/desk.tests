@@ -1,0 +1,51 @@
+import test_tabs { BrowserTab, css, open_tab, wait }
+import ./views/steps { fill_in, read, shown, start }
+
+with test_tabs
+
+fn ask_to_erase(tab: BrowserTab) {
+  tab.click("More")
+  tab.click("Erase and start over")
+}
+
+test "a yes erases only the competition that it was asked about" {
+  tab = start()
+  ask_to_erase(tab)
+  other = open_tab("/")
+  ask_to_erase(other)
+  other.click("Erase")
+  other.click("Try 200 sample applications")
+  wait(1s)
+  tab.click("Erase")
+  wait(1s)
+  expect open_tab("/").texts(css(".counts dd")) == ["0", "200", "0"]
+}
+
+test "a second tab can't start over the first, and hears when it's erased" {
+  (tab, other) = (fill_in(guide: "Need | 1 | 5"), fill_in(guide: "Plan | 1 | 5"))
+  tab.click("Hide the names and start")
+  expect not other.is_visible("Hide the names and start")
+  expect shown(tab) is not none and shown(tab) == shown(other)
+  ask_to_erase(tab)
+  tab.click("Erase")
+  wait(1s)
+  expect other.is_visible("Paste the answers to begin.")
+}
+
+test "saved work that can't be read is pointed out, and isn't saved over" {
+  tab = fill_in()
+  tab.store_file("competitions/old", "not a competition".bytes)
+  wait(1s)
+  expect tab.has_text(css(".alert"), "Some work that was saved in this browser can't be read.")
+  tab.click("Hide the names and start")
+  expect read(tab, at_most: 1).size == 1
+  expect tab.stored_file("competitions/old")?.text() == "not a competition"
+}
+
+test "the reader is told if a mark can't be saved" {
+  tab = start()
+  wait(1s)
+  tab.set_storage_full(true)
+  _ = read(tab, at_most: 1)
+  expect tab.screen().contains("Your changes couldn't be saved on this device.")
+}
