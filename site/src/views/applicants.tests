@@ -64,3 +64,31 @@ test "a double click makes one correction" {
   expect tab.count(css(".toast")) == 1
   expect tab.is_visible("The mark is now 2. {dev} is back in the running.")
 }
+
+test "an application has its own number and reason, and each answer under its question" {
+  tab = start()
+  _ = read(tab)
+  for row in 0..5 {
+    number = open_row(tab, row)
+    heading = tab.texts(css(".dossier h2, .dossier .standing, .dossier header p"))
+    tab.click("Close")
+    expect heading
+      == [number, tab.texts(css("tbody .standing"))[row], tab.texts(css("tbody .reason"))[row]]
+  }
+
+  _ = open_row(tab, 1)
+  expect tab.texts(css(".part h3, .part .sum, .part .answer, .part [aria-pressed=true]"))
+    == ["Need", "3 × 3 = 9", "Fees 3", "3", "Plan", "2 × 2 = 4", "Art 2", "2"]
+}
+
+test "a correction says who it has made safe, and who it has put out" {
+  tab = start()
+  _ = read(tab, at_most: 5)
+  tab.click("Applicants")
+  behind = tab.texts(css("tbody .link"))[1..4].sorted()
+  dev = open_row(tab, 4)
+  tab.click("Give 5")
+  expect tab.is_visible(
+    "The mark is now 5. {dev} is now safe. {behind[0]}, {behind[1]} and {behind[2]} are now out."
+  )
+}

@@ -26,6 +26,7 @@ test "an award shows as soon as it's certain" {
   expect tab.texts(css(".result hgroup > *"))
     == ["1 of 2 awards decided", "5 of 10 answers read so far."]
   expect tab.texts(css(".points")) == ["15–19 of 19"] and tab.count(css(".vacant")) == 1
+  expect tab.has_text(css(".result"), "this isn't a ranking")
   expect not tab.is_visible("Reveal the names")
 }
 
@@ -41,6 +42,43 @@ test "no screen shows a name until the reader asks" {
   expect tab.texts(css(".winner strong")) == ["Ada Lee", "Ben Osei"]
   expect tab.texts(css(".winner small")) == ["Row 2 of the sheet", "Row 3 of the sheet"]
   expect not tab.is_visible("A tie at the cutoff")
+}
+
+test "the names can be hidden again, which changes nothing else" {
+  tab = start()
+  _ = read(tab)
+  tab.click("See the winners")
+  before = download(tab)
+  tab.click("Reveal the names")
+  expect download(tab) != before
+  tab.click("Hide the names")
+  expect download(tab) == before and screens_with_a_name(tab) == 0
+}
+
+test "a tie for two awards takes two picks, and marks them as the reader's" {
+  tab = start(
+    answers: "Name,Need\nAda,A 5\nBen,B 3\nCleo,C 3\nDev,D 3",
+    guide: "Need | 1 | 5",
+    awards: 3,
+  )
+  _ = read(tab)
+  tab.click("Settle the tie")
+  codes = tab.texts(css(".contender h3"))
+  tab.click("Pick {codes[0]}")
+  expect tab.is_visible("2 of 3 awards decided") and not tab.is_visible("Reveal the names")
+  tab.click("Pick {codes[2]}")
+  expect tab.is_visible("The 3 winners") and tab.is_disabled("Pick {codes[1]}")
+  expect tab.texts(css(".winner strong"))[1..] == [codes[0], codes[2]]
+  expect tab.texts(css(".winner small")) == List.filled(2, "Your pick from the tie")
+  expect not tab.has_text(css(".result"), "this isn't a ranking")
+}
+
+test "a tie shows each answer under its own question, with no name" {
+  tab = start(answers: "Name,Plan,Need\nAda,Ada sings 1,Fees 3\nBen,Ben sings 1,Fees 3", awards: 1)
+  _ = read(tab)
+  expect screens_with_a_name(tab) == 0
+  application: List<Text> = ["Need 3/5", "Fees 3", "Plan 1/2", "[hidden] sings 1"]
+  expect tab.texts(css(".contender h4, .contender .answer")) == application + application
 }
 
 test "a tie at the cutoff is the reader's to settle, and they can change their mind" {

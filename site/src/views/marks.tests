@@ -30,3 +30,16 @@ test "an answer is found by its words, and a correction says what it changed" {
   tab.click("Leave it as it is")
   expect tab.texts(css(".given")) == ["0 at first 2"]
 }
+
+test "a correction shows its own question, answer, scale and mark" {
+  (search, heading, answer, full_marks, mark) =
+    each(("rent", "Need", "[hidden] pays rent 5", 5, "5"), ("art", "Plan", "Art 2", 2, "2"))
+  tab = start()
+  _ = read(tab)
+  tab.click("Marks")
+  tab.type("Search", search)
+  tab.click("Change")
+  expect tab.texts(css("dialog h2, dialog .answer")) == [heading, answer]
+  expect tab.count(css("dialog .mark")) == full_marks + 1
+  expect tab.texts(css("dialog [aria-pressed=true]")) == [mark]
+}

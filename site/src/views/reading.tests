@@ -128,3 +128,12 @@ test "a round's meter is divided as its figures are" {
     expect tab.attribute(part, "style") == "flex-grow: {share};"
   }
 }
+
+test "the last mark of all can be undone, by the button or by either key" {
+  tab = start()
+  last = read(tab).last() else ""
+  expect shown(tab) is none
+  way = each("button", "z", "control+z")
+  if way == "button" { tab.click(css(".card-face footer button")) } else { tab.press(way) }
+  expect shown(tab) == last
+}
