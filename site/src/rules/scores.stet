@@ -113,6 +113,7 @@ fn reach_of(scales: [Scale], row: [Mark?]) -> Reach {
   require row.size == scales.size and scales.size <= max_questions
   claim result.low == total_with_zeros(scales, row)
   claim result.high == total_with_full_marks(scales, row)
+  claim never panics
 
   var earned = 0, unread = 0
   for question, scale in scales {
