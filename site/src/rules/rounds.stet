@@ -67,12 +67,19 @@ fn lot(seed: u32, cell: Cell) -> u64 {
 pub fn next_answer(scores: Scores, seed: u32) -> Cell? {
   claim if result is some(cell) { needs_reading(scores, cell) }
   claim if result is some(cell) { is_current_round(scores, cell.question) }
+  claim (result is none) == scores.is_reading_over()
   claim if result is none {
     every cell: Cell { not needs_reading(scores, cell) }
   }
 
   standings = scores.standings()
-  for question in order(scores) {
+  questions = order(scores)
+  for round, question in questions {
+    // The earlier rounds have nothing left to read.
+    invariant every cell: Cell {
+      if needs_reading(scores, cell) { questions[round..].has(cell.question) }
+    }
+
     first = waiting(scores, standings, question)
       .min_by(applicant => lot(seed, Cell { applicant, question }))
     if first is some(applicant) { return Cell { applicant, question } }

@@ -30,21 +30,7 @@ fn nth_largest(values: [Int], place: Int) -> Int {
 
   sorted = values.sorted()
   at = values.size - place
-
-  proof count_from_sorted(values, sorted, at, sorted[at] + 1)
   sorted[at]
-}
-
-proof fn count_from_sorted(values: [Int], sorted: [Int], at: Int, bar: Int) {
-  require is_permutation(values, sorted) and 0 <= at < sorted.size
-  require every i, value in sorted {
-    if i <= at { value <= sorted[at] } else { value >= sorted[at] }
-  }
-
-  claim (sorted[at] >= bar) == (values.count(value => value >= bar) >= values.size - at)
-
-  cut = if sorted[at] >= bar { at } else { at + 1 }
-  count_range(sorted[..cut], value => value >= bar)
 }
 
 pub fn cutoffs(field: [Reach], awards: Int) -> Cutoffs {

@@ -76,6 +76,7 @@ proof fn open_is_not_behind(field: [Reach], awards: Int, open: Reach, other: Rea
   prove every reach in field {
     if reach.high >= open.low { reach.low > other.high }
   } by {
+    // Anyone who's safe has more than this total, and anyone who's out can't reach it.
     settled_is_clear_of_open(field, awards, open, reach)
   }
 }
