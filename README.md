@@ -33,7 +33,7 @@ As soon as the answers can be read, their headings are listed beside them, for y
 - Reading stops for certain winners too. Their totals may be ranges, so the winners aren't ranked. Any skipped answer can be read and marked anyway.
 - An explanation uses the marks as they are now, and not as they were when the applicant left.
 - A blank answer is shown for marking like any other.
-- Marks can still be corrected after the names are revealed. The names hide again if that leaves something to read or a tie to settle. Picks from a tie are cleared if anyone's standing, or the number of awards, changes.
+- Marks can still be corrected after the names are revealed. The names hide again if that leaves something to read or a tie to settle. Picks from a tie are cleared if anyone's standing, or the number of awards, changes, or if Undo leaves something to read. Undo takes back only marks, so it doesn't restore picks that were cleared.
 - Weights are whole numbers up to 1,000, and full marks go up to 100. A fraction is refused, and never rounded. There have to be fewer awards than applicants. The answers and the guide can't be changed once the reading has begun.
 
 ## The rules, and what's proved
@@ -42,29 +42,55 @@ These are proved of the code in site/src/rules and site/src/intake, for any mark
 
 | Rule | Where |
 |-|-|
-| The lowest and highest totals are exact whole numbers: the weighted marks so far, with zero or with full marks for each unread answer. | scores.stet |
-| An applicant is out exactly when full marks on every unread answer couldn't tie for an award. That goes by the marks as they are now, so a correction restores anyone who has a chance again. | scores.stet, standing.stet |
+| The lowest and highest totals are exact whole numbers: the weighted marks so far, with zero or with full marks for each unread answer. Adding them up can't overflow. | scores.stet |
+| An applicant is out exactly when full marks on every unread answer couldn't tie for an award. That goes by the marks as they are now, so a correction restores anyone who has a chance again. The two cutoffs agree with everyone's standing. | scores.stet, standing.stet |
 | However the unread answers would have been marked, whoever is out would have lost outright, and whoever is safe would have won outright. | promises.stet |
-| The next answer is always an unread one from someone who's still in the running, and there is a next answer as long as any of those is left. | rounds.stet |
+| The next answer is always an unread one from someone who's still in the running, and there is a next answer as long as any of those is left. There's none while the names are showing. | rounds.stet, competition.stet |
+| The rounds go from the question worth the most points to the one worth the fewest, with equals in the guide's order, and the next answer is from the first round that has any left. Each round's counts of read, waiting and skipped answers are exact, for the standings that it's given. | rounds.stet, competition.stet |
 | Those who are still in the running when the reading ends all have the same total, and there are awards for some of them but not for all. | ties.stet |
-| The winners are those who are safe, and the reader's picks from that tie. There are never more winners than awards, and exactly as many once it's decided. | judging.stet |
-| Giving, correcting or undoing a mark changes no other mark. | judging.stet |
+| The winners are those who are safe, and the reader's picks from that tie. There are never more winners than awards, and exactly as many once it's decided. Nobody who's out wins, and nobody wins twice. | judging.stet |
+| Any mark from 0 to full marks is taken, and any other changes nothing. Giving, correcting or undoing a mark changes no other mark. | scores.stet, judging.stet |
+| Each change of a mark records what it replaced, and Undo puts the marks and their history back as they were before the latest. | judging.stet |
+| Picks outlast a change of a mark exactly when no standing changes and nothing is left to read. A new number of awards clears them and keeps the marks. The same number, or a refused one, changes nothing. | judging.stet |
+| Each move that's made on a competition does just the above, and showing or hiding names leaves the marks and picks alone. No move changes the applications, the questions or their weights. | competition.stet |
+| Each applicant has just one account of where they stand. It has their true status and range, how many of their answers are unread, how many others already beat their highest total, and how many others could reach their lowest. | accounts.stet |
+| The early exits are exactly those who are safe or out with an answer unread, and each is grouped under their own reason. | accounts.stet |
+| Once a sheet and a guide have been read, they're accepted exactly when some column is ticked, each question matches just one column, which isn't ticked, and there's at least one award and fewer than there are applicants. | answers.stet |
 | If a sheet is accepted, some column is ticked, and each application's name is exactly the ticked cells of its own row, joined as above. | answers.stet |
-| If a sheet is accepted, each answer on an application is from that same row, and from a column that isn't ticked. | answers.stet |
+| If a sheet is accepted, each answer on an application is from that same row, and from the column that matches its question, which isn't ticked. | answers.stet |
+| A competition begins with the guide's questions, each with its own weight and full marks, and with the number of awards that was given. Nothing is marked or picked, and the names are hidden. | answers.stet, competition.stet |
+| Ticks stay while the headings are the same, and otherwise start afresh. | ticks.stet |
 | Shuffling keeps each name with its own answers, and the name that's revealed is the one on that application. | competition.stet |
+| The answer that's given to the page is that applicant's answer to that question. While names are hidden, it has been through the blacking out with that applicant's own name, and they go by their number. | competition.stet |
 | The name on an application is given to the rest of the page only while the awards are decided and the reader has asked for names. A backup file always has the names in it. | competition.stet |
 
-It's also proved, in app.stet, that the page erases a competition only after the reader has confirmed. That rests on Stet's experimental model of a page.
+It's also proved, in app.stet, that the page calls `desk.erase` only after the reader has confirmed. That rests on Stet's experimental model of a page.
+
+### Where the proofs stop
+
+- **They begin after the text has been split** into cells and the guide's numbers have been read. They take `is_same_heading`'s word for whether a heading matches a question.
+- **They end at the values that the views are given.** No proof says what's drawn or downloaded, or that a view passes the right values to a rule.
+- They say that an answer goes through the blacking out, and not what that finds. They give the figures in an explanation, and not its sentence.
+- They don't say that `desk.erase` is the only code that can remove a saved competition, or that it removes the right one.
+- They cover calls that return. Only adding up a total is claimed never to panic.
+
+## What's checked at run time
+
+- A saved competition or a backup is checked as it's read, against the rules that the proofs rely on: marks on their scales, an answer for each question, picks only from a real tie, and names showing only once it's decided. One that breaks any is refused. A mark that was changed by hand to another valid mark isn't noticed.
+- Indexes and `require` lines that the compiler hasn't proved are checked on each call. If one fails, that event is undone, or that view is left blank.
 
 ## What's only tested
 
-- Reading the pasted sheet and guide, matching questions to headings, drafting a guide, and that a good sheet is accepted.
-- Which column starts ticked, when the ticks start afresh, and that the form passes on the ticks that it shows.
-- The shuffling, the order of the rounds, and that every answer which is asked for could alter the awards. That last is tried on small generated competitions.
-- Blacking out an applicant's own name, and email addresses, inside their answers. It misses a nickname, a lone name in lower case, and anything else that identifies someone.
-- The wording and counts in the explanations, and the downloaded results.
+- Reading the pasted sheet and guide, which is tried on generated ones too, which headings count as the same, and drafting a guide.
+- Which column starts ticked, and that the form passes on the ticks that it shows.
+- That the orders of applicants and answers are shuffled, and that every answer which is asked for could alter the awards. That last is tried on small generated competitions.
+- Blacking out an applicant's own name, and email addresses, inside their answers. It misses a nickname, a name in lower case that isn't next to another part of it, an initial or a one-character name that stands alone, and anything else that identifies someone. In a script with no capitals, it also hides a name that's inside a longer word.
+- The wording of the explanations.
+- The downloaded results. report.tests compares them with a plain model, from a pasted sheet through generated moves and reloads.
 - All that the page draws, and that each control makes the move that it names.
 - Saving, reloading and backups. If two tabs save at the same moment, the later save wins, and the other tab's move is lost.
+
+Some text can be read in two ways, so check the form's summary before you start. If an answer begins with a quote that it never closes, and a later one in that column ends with a quote, the rows between are read as one answer, and the count of applicants is short. If the guide's first row has words for both its numbers, it's taken as a header.
 
 ## The code
 
