@@ -85,6 +85,11 @@ pub fn next_answer(scores: Scores, seed: u32) -> Cell? {
     if first is some(applicant) { return Cell { applicant, question } }
   }
 
+  // No cell needs reading, so everyone who's still open has been read in full.
+  prove every applicant, row in scores.marks {
+    every question, _ in row { not needs_reading(scores, Cell { applicant, question }) }
+  }
+
   none
 }
 
