@@ -79,3 +79,13 @@ test "any ticks are accepted, unless there are none or the guide has one of them
     expect message == "none"
   }
 }
+
+test "a quote that's left open doesn't swallow the applicants below it" {
+  text = "Name\tPlan\tNeed\nAda\tLaw\t\"Never give up\nBen\tArt\tFees\nCleo\tMaths\tI am 5'2\"\nDev\tMusic\tBooks"
+  expect problem(text).starts_with("Row 2 ")
+}
+
+test "a quote that's left open is blamed on its own row, and not on the next with a quote" {
+  text = "Name\tPlan\tNeed\nAda\tLaw\t\"Never give up\nBen\tArt\tFees\nCleo\tMaths\tA \"big\" gap"
+  expect problem(text).starts_with("Row 2 ")
+}
