@@ -89,3 +89,39 @@ test "a quote that's left open is blamed on its own row, and not on the next wit
   text = "Name\tPlan\tNeed\nAda\tLaw\t\"Never give up\nBen\tArt\tFees\nCleo\tMaths\tA \"big\" gap"
   expect problem(text).starts_with("Row 2 ")
 }
+
+// Where an applicant can put quotes in an answer, and how that comes off the clipboard.
+table Quoting | before: Str | after: Str {
+  plain       | ""          | ""
+  opens       | "\""        | ""
+  closes      | ""          | "\""
+  inside      | "A \""      | "\" b"
+  leads       | "\""        | "\" b"
+  two_lines   | "\"A\n"     | "\""
+}
+
+test "wherever the quotes are, every applicant is read whole, or a row with an open one is named" (
+  quotings: [[Quoting; 2]; 4],
+) {
+  var text = "Name\tPlan\tNeed", typed = List<List<Text>>()
+  for who, row in quotings {
+    var cells: List<Text> = ["Person {who}"]
+    text.add("\nPerson {who}")
+    for quoting in row {
+      copied = "{quoting.before}Words {who}{quoting.after}"
+      text.add("\t{copied}")
+      cells.push(if quoting == :two_lines { "A\nWords {who}" } else { copied })
+    }
+
+    typed.push(cells)
+  }
+
+  found = read(text) catch e {
+    expect [0, 1, 2, 3].any(
+      who => quotings[who].has(:opens) and e.message.starts_with("Row {who + 2} ")
+    )
+    return
+  }
+
+  expect found.rows.map(row => row.cells) == typed
+}
