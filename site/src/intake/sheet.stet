@@ -36,14 +36,42 @@ pub fn rows(text: Str) -> List<Row> fails Problem {
   var reader = csv.reader(repaired, between), found = List<Row>()
   loop {
     has_row = reader.next() catch e {
+      if between == '\t' and e.kind is :unclosed_quote | :text_after_quote {
+        fail stray_quote(reader.row_number)
+      }
+
       fail Problem { message: "Line {e.line} can't be read, because {e.kind.message()}." }
     }
 
     if not has_row { return found }
+    width = found.first()?.cells.size else reader.row.size
+    if between == '\t' and has_swallowed_rows(reader.row, width) {
+      fail stray_quote(reader.row_number)
+    }
+
     cells: List<Text> = reader.row.map(cell => unicode.trim(cell))
     if cells.any(cell => not cell.is_empty()) {
       found.push(Row { number: reader.row_number, cells })
     }
+  }
+}
+
+// A quote that someone left open runs on to the next one in its column. That shows as a cell whose
+// lines would each be a whole row, if the quotes were only text.
+fn has_swallowed_rows(cells: [Text], width: Size) -> Bool {
+  for column, cell in cells {
+    if not (cell.has('\t') and cell.has('\n')) { continue }
+    in_place = "\t".repeat(column) + cell + "\t".repeat(cells.size - 1 - column)
+    if in_place.split('\n').all(line => line.split('\t').list().size == width) { return true }
+  }
+
+  false
+}
+
+// The clipboard can't say whether a quote was typed or was added, but a file can.
+fn stray_quote(row_number: Int) -> Problem {
+  Problem {
+    message: "Row {row_number} has a cell that begins with a quote, and it isn't clear where that cell ends. Take the quote out, or save the sheet as “CSV UTF-8” and open that file.",
   }
 }
 

@@ -56,3 +56,19 @@ test "a blank first heading doesn't hide that the cells are from the clipboard" 
 test "a bar in a file's heading isn't taken for the separator" {
   expect cells("Name,Work | study\nAda,Both") == [["Name", "Work | study"], ["Ada", "Both"]]
 }
+
+test "an essay with indents or bullets isn't taken for several rows" {
+  essay = each("One\n\tTwo\n\tThree", "Costs:\n•\tRent\n•\tFood", "Rent\t5\nFood\t2\nBus\t1")
+  expect cells("Name\tNeed\tPlan\nAda\t\"{essay}\"\tLaw")[1] == ["Ada", essay, "Law"]
+}
+
+test "an open quote's row is the spreadsheet's, counting blank rows and not an essay's lines" {
+  expect rows("Name\tNeed\nAda\t\"One\nTwo\nThree\"\n\nBen\t\"Fees") fails Problem { message }
+    and message == stray_quote(4).message
+}
+
+test "text that could be one applicant or two is refused, and the file that it asks for is read" {
+  essay = "Rent\t500\nFood\t200"
+  expect rows("Name\tNeed\tPlan\nAda\t\"{essay}\"\tLaw") fails Problem { .. }
+  expect cells("Name,Need,Plan\nAda,\"{essay}\",Law")[1] == ["Ada", essay, "Law"]
+}
