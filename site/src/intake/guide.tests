@@ -63,3 +63,12 @@ test "each question keeps its own weight and full marks, however the guide is la
     guidance: "Hint {at}",
   })
 }
+
+test "quotes in a guide that's typed with bars are only text, and lose no question" {
+  (first, last) = (each("\"Be strict", "\"Be strict\"", "Strict"), each("A 5\"", "A \"real\" one"))
+  gap = each("", " ")
+  expect summary("Need | 3 | 5 |{gap}{first}\nPlan | 1 | 5 |\nArt | 2 | 4 | {last}")
+    == ["Need: 3 × 5 [{first}]", "Plan: 1 × 5 []", "Art: 2 × 4 [{last}]"]
+  expect summary(draft([first, "Plan", last]))
+    == ["{first}: 1 × 5 []", "Plan: 1 × 5 []", "{last}: 1 × 5 []"]
+}
