@@ -15,9 +15,12 @@ pub fn Row.cell(self, column: Size) -> Str {
   @cells.get(column) else ""
 }
 
+fn top_line(text: Str) -> Str {
+  text.lines().first_where(line => not line.is_blank()) else ""
+}
+
 pub fn separator(text: Str) -> csv.Separator {
-  lines = text.lines()
-  first_line = lines.first_where(line => not line.is_blank()) else return ','
+  (lines, first_line) = (text.lines(), top_line(text))
   if first_line.has('\t') { return '\t' }
   guess = csv.guess_separator(text)
   if not first_line.contains(" | ") { return guess }
@@ -32,7 +35,10 @@ pub fn rows(text: Str) -> List<Row> fails Problem {
   between = separator(text)
 
   // On the clipboard, a spreadsheet leaves the quotes in a cell of one line as they were typed.
-  repaired = csv.repair(text, between, csv.Leniency { quotes: :allow_stray })
+  // Between bars that were typed by hand, every quote is only text.
+  is_typed = between == '|' and top_line(text).contains(" | ")
+  quotes: csv.QuoteMode = if is_typed { :off } else { :allow_stray }
+  repaired = csv.repair(text, between, csv.Leniency { quotes })
   var reader = csv.reader(repaired, between), found = List<Row>()
   loop {
     has_row = reader.next() catch e {
