@@ -72,3 +72,7 @@ test "text that could be one applicant or two is refused, and the file that it a
   expect rows("Name\tNeed\tPlan\nAda\t\"{essay}\"\tLaw") fails Problem { .. }
   expect cells("Name,Need,Plan\nAda,\"{essay}\",Law")[1] == ["Ada", essay, "Law"]
 }
+
+test "a tab in a file's heading isn't taken for the separator" {
+  expect cells("Name,1.\tNeed\nAda,Rent") == [["Name", "1.\tNeed"], ["Ada", "Rent"]]
+}
