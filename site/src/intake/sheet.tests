@@ -18,6 +18,7 @@ table Snag  | text: Str {
   bar       | " | "
   quote     | "\""
   new_line  | "\n"
+  tab       | "\t"
 }
 
 table Format | between: csv.Separator {
@@ -27,7 +28,7 @@ table Format | between: csv.Separator {
 
 // As spreadsheets do, this leaves a quote alone on the clipboard unless the cell has several lines.
 fn written(cell: Str, format: Format) -> Text {
-  needs_quotes = cell.has('\n') or (format == :commas and (cell.has(',') or cell.has('"')))
+  needs_quotes = cell.has('\n') or cell.has(format.between) or (format == :commas and cell.has('"'))
   if needs_quotes { "\"{cell.replace("\"", "\"\"")}\"" } else { cell }
 }
 
