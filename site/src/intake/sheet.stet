@@ -21,13 +21,21 @@ fn top_line(text: Str) -> Str {
 
 pub fn separator(text: Str) -> csv.Separator {
   (lines, first_line) = (text.lines(), top_line(text))
-  if first_line.has('\t') { return '\t' }
   guess = csv.guess_separator(text)
+  if first_line.has('\t') and not has_tabs_only_inside_cells(text, guess) { return '\t' }
   if not first_line.contains(" | ") { return guess }
 
   // The bar is only part of a heading if another row is split without one.
   is_file = first_line.has(guess) and lines.any(line => line.has(guess) and not line.has('|'))
   if is_file { guess } else { '|' }
+}
+
+// It's a whole file with this other separator, and one of its rows has no tab to be split at.
+fn has_tabs_only_inside_cells(text: Str, between: csv.Separator) -> Bool {
+  if between == '\t' { return false }
+  grid = csv.rows(text, between) catch _ { return false }
+  grid.all(row => row.size > 1 and row.size == grid[0].size)
+    and grid.any(row => not row.any(cell => cell.has('\t')))
 }
 
 // The rows that have anything in them, with their cells trimmed.
