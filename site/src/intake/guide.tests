@@ -72,3 +72,12 @@ test "quotes in a guide that's typed with bars are only text, and lose no questi
   expect summary(draft([first, "Plan", last]))
     == ["{first}: 1 × 5 []", "Plan: 1 × 5 []", "{last}: 1 × 5 []"]
 }
+
+test "a first question whose numbers are words is refused, and isn't dropped as a header" {
+  expect summary("Need | x3 | out of 5\nPlan | 1 | 5")[0].starts_with("Row 1 ")
+}
+
+test "a header that puts the weight somewhere else isn't ignored" {
+  expect summary("Question | Out of | Multiplier\nNeed | 5 | 3") == ["Need: 3 × 5 []"]
+  expect summary("Question | Min | Max | Weight\nNeed | 1 | 5 | 3")[0].starts_with("Row 1 ")
+}
