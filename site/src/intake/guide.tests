@@ -81,3 +81,34 @@ test "a header that puts the weight somewhere else isn't ignored" {
   expect summary("Question | Out of | Multiplier\nNeed | 5 | 3") == ["Need: 3 × 5 []"]
   expect summary("Question | Min | Max | Weight\nNeed | 1 | 5 | 3")[0].starts_with("Row 1 ")
 }
+
+// What could head a column of a guide, and what it would hold for a weight of 3 and marks out of 5.
+table Column | heading: Str     | holds: Int {
+  weight     | "Weight"         | 3
+  percent    | "WEIGHTING (%)"  | 3
+  multiplier | "Multiplier"     | 3
+  gewicht    | "Gewicht"        | 3
+  out_of     | "Out of"         | 5
+  most       | "Max score"      | 5
+  unweighted | "Unweighted max" | 5
+  least      | "Min"            | 1
+  total      | "Weighted total" | 15
+}
+
+test "whatever a guide's columns are, it's refused or has the right weight and full marks" {
+  columns = [each(Column.all), each(Column.all), each(Column.all)]
+  headings = columns.map(column => "{column.heading}").join(" | ")
+  numbers = columns.map(column => "{column.holds}").join(" | ")
+  found = summary("Question | {headings}\nNeed | {numbers}")[0]
+  is_usual = columns[..2].any(it => it is :weight | :percent | :multiplier)
+    and columns[..2].any(it => it is :out_of | :most)
+  expect found.starts_with("Need: 3 × 5 ") or (found.starts_with("Row 1 ") and not is_usual)
+}
+
+test "a question is read or refused alike, whether or not it's on top" {
+  numbers: List<Text> = ["3", "+3", "3%", "x3", "three", "３", "?", "", "weight 3", "out of five"]
+  row = "Need | {each(numbers)} | {each(numbers)}"
+  on_top = summary("{row}\nPlan | 1 | 5")
+  below = summary("Plan | 1 | 5\n{row}")
+  expect on_top.filter(it => it.contains("×")) == below.filter(it => it.contains("×")).reversed()
+}
