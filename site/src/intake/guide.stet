@@ -7,9 +7,15 @@ pub data Criterion { title: Text, scale: Scale, guidance: Text }
 pub fn read(text: Str) -> List<Criterion> fails Problem {
   var rows = sheet.rows(text)
   var is_weight_first = true
-  if rows.first() is some(first) and is_header(first) {
-    is_weight_first = not first.cell(2).lower_ascii().contains("weight")
-      or first.cell(1).lower_ascii().contains("weight")
+  if rows.first() is some(first) and has_words_for_numbers(first) {
+    is_weight_first = match (meaning(first.cell(1)), meaning(first.cell(2))) {
+      (:weight, :full_marks) => true
+      (:full_marks, :weight) => false
+      else => fail Problem {
+        message: "Row {first.number} has to be a question, as in “Need | 3 | 5”, or a header that begins “Question | Weight | Out of”.",
+      }
+    }
+
     _ = rows.remove(0)
   }
 
@@ -38,10 +44,23 @@ pub fn read(text: Str) -> List<Criterion> fails Problem {
 
 const number_starts = ascii_set("0123456789+-.")
 
-fn is_header(row: Row) -> Bool {
+fn has_words_for_numbers(row: Row) -> Bool {
   [row.cell(1), row.cell(2)].all(
     cell => cell.bytes.first() is some(first) and not number_starts.has(first)
   )
+}
+
+type Meaning = weight | full_marks | unknown
+
+// A guess could drop a question or swap its numbers, so a heading has to be one of these. A note in
+// brackets or a percent sign may follow it.
+fn meaning(heading: Str) -> Meaning {
+  match heading.cut('(').0.replace("%", "").trim().lower_ascii() {
+    "weight" | "weights" | "weighting" | "multiplier" => :weight
+    "out of" | "full marks" | "marks" | "points" | "score" => :full_marks
+    "max" | "maximum" | "max marks" | "max points" | "max score" => :full_marks
+    else => :unknown
+  }
 }
 
 fn read_criterion(row: Row, is_split_at_commas: Bool) -> Criterion fails Problem {
