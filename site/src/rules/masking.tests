@@ -51,3 +51,8 @@ test "an address is hidden whole, even with an accent or an apostrophe" {
   address = each("josé@example.org", "al@münchen.example", "sean.o'brien@example.org")
   expect hide_name("Write to {address} soon", "Ada Lee") == "Write to [hidden] soon"
 }
+
+test "a name is hidden when it's run together, or its capital isn't its first letter" {
+  expect hide_name("See adalee.com, or #AdaLee", "Ada Lee") == "See [hidden].com, or #[hidden]"
+  expect hide_name("The deVries farm", "Jan deVries") == "The [hidden] farm"
+}
