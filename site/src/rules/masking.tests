@@ -56,3 +56,18 @@ test "a name is hidden when it's run together, or its capital isn't its first le
   expect hide_name("See adalee.com, or #AdaLee", "Ada Lee") == "See [hidden].com, or #[hidden]"
   expect hide_name("The deVries farm", "Jan deVries") == "The [hidden] farm"
 }
+
+test "no part of a full name shows, however it's ordered, joined or capitalized" {
+  name = each("Ada Lee", "Min-Jun Kim", "Jan deVries", "José de la Cruz", "Ольга Петрова")
+  var parts: List<Text> = name.replace("-", " ").words().list().map(part => "{part}")
+  if each(false, true) { parts.insert(0, parts.remove(parts.size - 1)) }
+  joined = parts.join(each(" ", "", ".", "_", "-", ", "))
+  written = each(joined, unicode.lower(joined), unicode.upper(joined))
+  left = hide_name("1/{written}99", name).replace(mask, "")
+  expect left.starts_with("1/") and left.ends_with("99") and not left.chars.any(unicode.is_letter)
+}
+
+test "a word that only begins or ends with a name is left alone" {
+  answer = "Adapt, Canada, leeway, Ashlee and mama"
+  expect hide_name(answer, "Ada Ma Lee") == answer
+}
