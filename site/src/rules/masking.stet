@@ -73,15 +73,32 @@ fn hide_addresses(text: Str) -> Text {
 // case is hidden only if it's next to another part of the name.
 fn hide_words(text: Str, name_parts: [Text]) -> Text {
   pieces = runs(text, is_in_spaced_word)
-  is_part = pieces.map(piece => name_parts.has(text_search.fold(piece)))
+  folded = pieces.map(piece => text_search.fold(piece))
+  is_part = folded.map(piece => name_parts.has(piece))
   var hidden = ""
   for at, piece in pieces {
     has_neighbor = is_part.get(at - 2) == true or is_part.get(at + 2) == true
-    is_name = is_part[at] and (has_neighbor or not starts_with(piece, unicode.is_lower))
-    hidden.add(if is_name { mask } else { piece })
+    is_name = is_part[at] and (has_neighbor or not is_lower_case(piece))
+    hidden.add(if is_name or is_run_together(folded[at], name_parts) { mask } else { piece })
   }
 
   hidden
+}
+
+fn is_lower_case(word: Str) -> Bool {
+  starts_with(word, unicode.is_lower) and not word.chars.any(unicode.is_upper)
+}
+
+// A link or a handle has two or more parts of the name with nothing between them, in any order.
+fn is_run_together(word: Str, name_parts: [Text]) -> Bool {
+  if name_parts.has(word) or not name_parts.any(part => word.starts_with(part)) { return false }
+  var rest = word, unused = name_parts.sorted_by(part => -part.size)
+  while not rest.is_empty() {
+    next = unused.find_where(part => rest.starts_with(part)) else return false
+    rest = rest[unused.remove(next).size..]
+  }
+
+  true
 }
 
 // Cuts a text into pieces whose characters, by turns, all pass the test and all fail it.
