@@ -137,3 +137,11 @@ test "the last mark of all can be undone, by the button or by either key" {
   if way == "button" { tab.click(css(".card-face footer button")) } else { tab.press(way) }
   expect shown(tab) == last
 }
+
+test "Z undoes on a scale to 10, where the mark's field has the focus" {
+  tab = start(guide: "Need | 1 | 10")
+  first = shown(tab)
+  tab.click("Give 10")
+  tab.press("z")
+  expect shown(tab) == first
+}
