@@ -145,3 +145,26 @@ test "Z undoes on a scale to 10, where the mark's field has the focus" {
   tab.press("z")
   expect shown(tab) == first
 }
+
+test "on every kind of scale, the keyboard alone gives a mark and takes it back" {
+  full_marks = each(1, 9, 10, 11, 100)
+  tab = start(guide: "Need | 1 | {full_marks}")
+  first = shown(tab)
+  for digit in "{full_marks}".chars { tab.press("{digit}") }
+  if full_marks > 9 { tab.press("enter") }
+  expect tab.is_visible("Undo the {full_marks}")
+  tab.press("z")
+  expect shown(tab) == first and tab.texts(css(".rounds small")) == ["0 read · 5 left · 0 skipped"]
+}
+
+test "Ctrl+Z in the mark's field, and Z in a dialog, leave the last mark alone" {
+  tab = start(guide: "Need | 1 | 10")
+  tab.click("Give 10")
+  tab.type("Mark out of 10", "7")
+  tab.press("control+z")
+  tab.click("More")
+  tab.click("Change the number of awards")
+  tab.press_in("Number of awards", "z")
+  tab.click("Cancel")
+  expect tab.is_visible("Undo the 10")
+}
