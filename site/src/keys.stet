@@ -29,7 +29,10 @@ fn commands() -> List<Command<Shortcut>> {
 pub fn press(event: KeyEvent) {
   // A key that's held down would run through answers that nobody has read.
   if event.repeat { return }
-  match @listener.press(event, commands()) {
+
+  // The mark's field takes no letters, so Z works there too. Ctrl+Z is left to undo its typing.
+  is_for_field = event.in_text_field and (event.ctrl or event.meta)
+  match @listener.press(KeyEvent { ..event, in_text_field: is_for_field }, commands()) {
     some(:give(mark)) => desk.mark_next_answer(mark)
     some(:undo) => desk.apply(:undo)
     none => {}
