@@ -1,4 +1,4 @@
-import test_tabs { css, open_tab }
+import test_tabs { BrowserTab, css, open_tab }
 import ./steps { fill_in, five_applicants }
 
 with test_tabs
@@ -51,4 +51,15 @@ test "Paste your own goes to the box for the answers" {
   tab = open_tab("/")
   tab.click("Paste your own")
   expect tab.is_focused("Answers")
+}
+
+test "a look at the sample doesn't lose the guide that was being written" {
+  tab = fill_in(guide: "Need | 3 | 5 | An hour's thought")
+  tab.click("Try 200 sample applications")
+  erase(tab)
+  expect tab.value("Scoring guide") == "Need | 3 | 5 | An hour's thought"
+}
+
+fn erase(tab: BrowserTab) {
+  for control in ["More", "Erase and start over", "Erase"] { tab.click(control) }
 }
