@@ -1,4 +1,4 @@
-import test_tabs { BrowserTab, css, open_tab }
+import test_tabs { BrowserTab, css, open_tab, wait }
 import ./steps { fill_in, five_applicants }
 
 with test_tabs
@@ -62,4 +62,39 @@ test "a look at the sample doesn't lose the guide that was being written" {
 
 fn erase(tab: BrowserTab) {
   for control in ["More", "Erase and start over", "Erase"] { tab.click(control) }
+}
+
+fn entries(tab: BrowserTab) -> List<Text> {
+  ["Answers", "Scoring guide", "Awards"].map(field => tab.value(field)) + tab.texts(css(".names p"))
+}
+
+type Departure = sample | other_tab | reload
+
+test "however the form goes, what was entered comes back or the reader was asked first" {
+  (answers, guide) = each((five_applicants, ""), ("", "Need | 3"))
+  tab = fill_in(answers: answers, guide: guide)
+  if not answers.is_empty() { tab.click("Email") }
+  before = entries(tab)
+  departure = each(Departure.all)
+  if departure == :reload {
+    tab.reload()
+  } else {
+    starter = if departure == :sample { tab } else { open_tab("/") }
+    starter.click("Try 200 sample applications")
+    wait(1s)
+    erase(starter)
+    wait(1s)
+  }
+
+  expect entries(tab) == before or tab.browser_messages() == ["Leave site?"]
+}
+
+test "once it's started, the form keeps no names, and nothing is asked on leaving" {
+  tab = fill_in()
+  tab.click(start)
+  erase(tab)
+  wait(1s)
+  expect entries(tab) == ["", "", "10"]
+  tab.reload()
+  expect tab.browser_messages().is_empty()
 }
