@@ -29,7 +29,8 @@ test "a second tab can't start over the first, and hears when it's erased" {
   ask_to_erase(tab)
   tab.click("Erase")
   wait(1s)
-  expect other.is_visible("Paste the answers to begin.")
+  expect other.value("Scoring guide") == "Plan | 1 | 5"
+  expect other.is_enabled("Hide the names and start")
 }
 
 test "saved work that can't be read is pointed out, and isn't saved over" {

@@ -1,6 +1,7 @@
 // The form in which the reader pastes the answers and the guide, and checks how they were read.
 import browser
 import icons { Icon }
+import router
 import uploads
 import ../desk
 import ../intake/answers { Answers, Matched }
@@ -32,12 +33,21 @@ fn readable(answers_text: Str) -> Answers? {
   answers.read(answers_text) catch _ { return none }
 }
 
-pub view Setup() {
-  var answers_text = ""
-  var name_ticks = Ticks([])
-  var guide_text = ""
-  var awards: Int? = 10
+const usual_awards = 10
 
+// These outlast the form, which gives way to the sample, a backup or another tab's competition.
+var answers_text = ""
+var name_ticks = Ticks([])
+var guide_text = ""
+var awards: Int? = usual_awards
+
+task guard_the_form {
+  run while not (@answers_text.is_blank() and @guide_text.is_blank())
+
+  await router.ask_before_leaving("Leave, and lose the answers and the guide that you've entered?")
+}
+
+pub view Setup() {
   live reviewed = review(@answers_text, @name_ticks.columns, @guide_text, @awards)
   live sheet = readable(@answers_text)
   live questions = @sheet?.likely_questions(@name_ticks.columns) else []
@@ -49,7 +59,9 @@ pub view Setup() {
   }
 
   fn start() {
-    if @reviewed is :ready(matched) { desk.begin(Competition(matched.plan, desk.new_seed())) }
+    :ready(matched) = @reviewed else return
+    desk.begin(Competition(matched.plan, desk.new_seed()))
+    (@answers_text, @name_ticks, @guide_text, @awards) = ("", Ticks([]), "", usual_awards)
   }
 
   <form class="setup" aria-label="Your applications" on.submit={start()}>
