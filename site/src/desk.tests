@@ -1,5 +1,5 @@
 import test_tabs { BrowserTab, css, open_tab, wait }
-import ./views/steps { fill_in, read, shown, start }
+import ./views/steps { fill_in, five_applicants, read, shown, start }
 
 with test_tabs
 
@@ -49,4 +49,34 @@ test "the reader is told if a mark can't be saved" {
   tab.set_storage_full(true)
   _ = read(tab, at_most: 1)
   expect tab.screen().contains("Your changes couldn't be saved on this device.")
+}
+
+// Two tabs can each begin a competition, if the first one's save is late or has failed.
+fn save_rival(tab: BrowserTab, key: Str, marks: Int = 0, is_sample: Bool = false) {
+  other = open_tab("/", browser: "rival")
+  if is_sample {
+    other.click("Try 200 sample applications")
+  } else {
+    other.paste("Answers", five_applicants)
+    other.paste("Scoring guide", "Plan | 1 | 5")
+    other.type("Awards", "2")
+    other.click("Hide the names and start")
+  }
+
+  for _ in 0..marks {
+    other.press("1")
+    wait(1s)
+  }
+
+  other.click("More")
+  other.click("Download a backup")
+  tab.store_file("competitions/{key}", other.downloads()[0].text().bytes)
+  wait(1s)
+}
+
+test "a fresh start in another tab doesn't push aside the marks that have been given" {
+  tab = start()
+  _ = read(tab, at_most: 3)
+  save_rival(tab, "0")
+  expect tab.texts(css(".rounds small"))[0] == "3 read · 2 left · 0 skipped"
 }
