@@ -80,3 +80,15 @@ test "a fresh start in another tab doesn't push aside the marks that have been g
   save_rival(tab, "0")
   expect tab.texts(css(".rounds small"))[0] == "3 read · 2 left · 0 skipped"
 }
+
+test "of two saved competitions, the one with more of the reader's work shows, and then the other" {
+  (marks, is_sample) = each((1, false), (3, false), (3, true))
+  tab = start()
+  _ = read(tab, at_most: 2)
+  save_rival(tab, each("0", "z"), marks: marks, is_sample: is_sample)
+  is_ahead = is_sample or marks < 2
+  expect tab.is_visible("1. Need") == is_ahead
+  ask_to_erase(tab)
+  tab.click("Erase")
+  expect shown(tab) is not none and tab.is_visible("1. Need") != is_ahead
+}
