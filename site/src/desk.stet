@@ -10,12 +10,18 @@ import ./rules/scores { Cell, Mark }
 // key, so that it's never saved over one that couldn't be read.
 live saved = storage.records<Competition>("competitions")
 
-pub live id = @saved.all.keys().min() else ""
+// Two tabs can each begin one before either is saved. The one with more work in it shows, and the
+// other waits until that's erased.
+pub live id = @saved.all.keys().sorted().max_by(key => work_in(@saved.all[key])) else ""
 pub live current: Competition? = @saved.all.get(@id)
 
 pub live is_loading = @saved.is_loading
 pub live can_save = not @saved.is_unavailable
 pub live has_unreadable = not @saved.unreadable.is_empty()
+
+fn work_in(competition: Competition) -> (Bool, Size) {
+  (not competition.is_sample, competition.judging.history.size)
+}
 
 pub fn new_seed() -> u32 { u32(Random.below(1 << 32)) }
 
