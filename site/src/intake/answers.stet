@@ -18,7 +18,17 @@ pub fn read(text: Str) -> Answers fails Problem {
     every row in result.rows { row.cells.size == result.headings.size }
   }
 
-  var rows = sheet.rows(text)
+  from_rows(sheet.rows(text))
+}
+
+fn from_rows(rows: [Row]) -> Answers fails Problem {
+  // No applicant is left out or changed, and only a sheet that's empty or uneven is refused.
+  claim if succeeds {
+    result.headings == rows[0].cells and result.rows == rows[1..]
+  }
+
+  claim succeeds == (rows.size >= 2 and every row in rows { row.cells.size == rows[0].cells.size })
+
   if rows.size < 2 {
     fail Problem {
       message: "There has to be a row of headings, and then a row for each applicant.",
@@ -26,14 +36,14 @@ pub fn read(text: Str) -> Answers fails Problem {
   }
 
   // A row of the wrong length means that an answer was split, and may be under the wrong question.
-  headings = rows.remove(0).cells
+  headings = rows[0].cells
   if rows.first_where(row => row.cells.size != headings.size) is some(row) {
     fail Problem {
       message: "Row {row.number} has {row.cells.size.with_noun("cell", "cells")}, but there are {headings.size} headings. Copying straight from the spreadsheet keeps each answer in one piece.",
     }
   }
 
-  Answers { headings, rows }
+  Answers { headings, rows: rows[1..] }
 }
 
 fn is_among(heading: Str, others: [Text]) -> Bool {
