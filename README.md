@@ -9,6 +9,16 @@ It has no server, and keeps everything in the browser. It's written in Stet, who
     stet prove          # checks the proofs
     stet release        # writes the site to site/dist
 
+## Questions for the owner
+
+The brief doesn't settle these, and each can do harm as it stands. Please answer them before a release.
+
+1. **Should someone who applies twice be caught?** Each row is an applicant, so two rows from one person can win two awards, which shows only when the names are revealed. The form could point out rows with the same name, or refuse them, though two people can share one.
+2. **Should picks be final once the names have been seen?** The reader can reveal the names, unpick one from a tie and pick another, or correct a mark. The results don't show that. The page could refuse it, or note it there.
+3. **Should Undo bring picks back?** One stray Z after the reading clears them with no warning, and giving the same mark again doesn't restore them. The page could ask first, or remember them.
+4. **Should a lone name in lower case be hidden?** "i'm ada" shows. Hiding it would also black out every "will" in Will's answers, which gives his name away.
+5. **Should Erase remove saved work that can't be read?** That's kept, in case it can be recovered. So its names, and the warning, stay until the browser's data for the site is cleared.
+
 ## Using it
 
 1. **Paste** the answers from a spreadsheet, with a row of headings and a row for each applicant, and tick the columns that hold the applicant's name. Paste a guide whose questions match those headings, as in `Need | 3 | 5 | A specific gap in funding`, which is a weight of 3 and marks from 0 to 5. Or try the sample, where a stand-in can score a round for you.
@@ -16,7 +26,15 @@ It has no server, and keeps everything in the browser. It's written in Stet, who
 3. **Correct** a mark under Marks, where you can search the answers, or under Applicants.
 4. Under **Awards**, settle any tie, reveal the names, and print or download the results. Each early exit is explained there.
 
-The ⋯ menu changes the number of awards, downloads a backup, or erases everything.
+The ⋯ menu changes the number of awards, downloads a backup, or erases the competition.
+
+## How pasted text is read
+
+- A guide needs no header. If it has one, its second and third cells have to name the weight and the full marks, in either order, in words such as "Weight", "Multiplier", "Out of" or "Max". Any other first row with words for its numbers is refused.
+- Cells from the clipboard are refused if one opens a quote and doesn't close it, or if a quoted cell's lines could each be a whole row. The message names the row, and the same sheet can be opened as a CSV file. A cell that's all in quotes loses them.
+- Between bars that are typed with spaces, a quote is only text.
+- Between commas or semicolons, quotes follow CSV's rules. So if you type that way by hand, check the form's summary: a quote that's left open runs on to the next, taking any rows between, and `Need, 2,5, 5` is a weight of 2.
+- What's in the form stays until you start with it, even while you try the sample. It isn't saved, so the browser asks before the tab is reloaded or closed.
 
 ## Where names come from
 
@@ -48,13 +66,14 @@ These are proved of the code in site/src/rules and site/src/intake, for any mark
 | The next answer is always an unread one from someone who's still in the running, and there is a next answer as long as any of those is left. There's none while the names are showing. | rounds.stet, competition.stet |
 | The rounds go from the question worth the most points to the one worth the fewest, with equals in the guide's order, and the next answer is from the first round that has any left. Each round's counts of read, waiting and skipped answers are exact, for the standings that it's given. | rounds.stet, competition.stet |
 | Those who are still in the running when the reading ends all have the same total, and there are awards for some of them but not for all. | ties.stet |
-| The winners are those who are safe, and the reader's picks from that tie. There are never more winners than awards, and exactly as many once it's decided. Nobody who's out wins, and nobody wins twice. | judging.stet |
+| The winners are those who are safe, and the reader's picks from that tie. There are never more winners than awards, and exactly as many once it's decided. Nobody who's out wins, and no application wins twice. | judging.stet |
 | Any mark from 0 to full marks is taken, and any other changes nothing. Giving, correcting or undoing a mark changes no other mark. | scores.stet, judging.stet |
 | Each change of a mark records what it replaced, and Undo puts the marks and their history back as they were before the latest. | judging.stet |
 | Picks outlast a change of a mark exactly when no standing changes and nothing is left to read. A new number of awards clears them and keeps the marks. The same number, or a refused one, changes nothing. | judging.stet |
 | Each move that's made on a competition does just the above, and showing or hiding names leaves the marks and picks alone. No move changes the applications, the questions or their weights. | competition.stet |
 | Each applicant has just one account of where they stand. It has their true status and range, how many of their answers are unread, how many others already beat their highest total, and how many others could reach their lowest. | accounts.stet |
 | The early exits are exactly those who are safe or out with an answer unread, and each is grouped under their own reason. | accounts.stet |
+| Once a sheet has been split into rows, every row under the headings is kept as it is. The sheet is refused there only if it has no such row, or one of another length. | answers.stet |
 | Once a sheet and a guide have been read, they're accepted exactly when some column is ticked, each question matches just one column, which isn't ticked, and there's at least one award and fewer than there are applicants. | answers.stet |
 | If a sheet is accepted, some column is ticked, and each application's name is exactly the ticked cells of its own row, joined as above. | answers.stet |
 | If a sheet is accepted, each answer on an application is from that same row, and from the column that matches its question, which isn't ticked. | answers.stet |
@@ -71,7 +90,7 @@ It's also proved, in app.stet, that the page calls `desk.erase` only after the r
 - **They begin after the text has been split** into cells and the guide's numbers have been read. They take `is_same_heading`'s word for whether a heading matches a question.
 - **They end at the values that the views are given.** No proof says what's drawn or downloaded, or that a view passes the right values to a rule.
 - They say that an answer goes through the blacking out, and not what that finds. They give the figures in an explanation, and not its sentence.
-- They don't say that `desk.erase` is the only code that can remove a saved competition, or that it removes the right one.
+- They don't say that `desk.erase` is the only code that can remove a saved competition, or that it removes the right one. But package.stet lets no file except desk.stet use the browser's storage.
 - They cover calls that return. Only adding up a total is claimed never to panic.
 
 ## What's checked at run time
@@ -84,13 +103,11 @@ It's also proved, in app.stet, that the page calls `desk.erase` only after the r
 - Reading the pasted sheet and guide, which is tried on generated ones too, which headings count as the same, and drafting a guide.
 - Which column starts ticked, and that the form passes on the ticks that it shows.
 - That the orders of applicants and answers are shuffled, and that every answer which is asked for could alter the awards. That last is tried on small generated competitions.
-- Blacking out an applicant's own name, and email addresses, inside their answers. It misses a nickname, a name in lower case that isn't next to another part of it, an initial or a one-character name that stands alone, and anything else that identifies someone. In a script with no capitals, it also hides a name that's inside a longer word.
+- Blacking out an applicant's own name, and email addresses, inside their answers. It misses a nickname, a name in lower case that isn't next to another part of it, an initial or a one-character name that stands alone, and anything else that identifies someone. It hides any word with an @ in it, and any that's made of the name's parts run together. In a script with no capitals, it also hides a name that's inside a longer word.
 - The wording of the explanations.
 - The downloaded results. report.tests compares them with a plain model, from a pasted sheet through generated moves and reloads.
 - All that the page draws, and that each control makes the move that it names.
-- Saving, reloading and backups. If two tabs save at the same moment, the later save wins, and the other tab's move is lost.
-
-Some text can be read in two ways, so check the form's summary before you start. If an answer begins with a quote that it never closes, and a later one in that column ends with a quote, the rows between are read as one answer, and the count of applicants is short. If the guide's first row has words for both its numbers, it's taken as a header.
+- Saving, reloading and backups. If two tabs save at the same moment, the later save wins, and the other tab's move is lost. If each has begun its own competition, both are kept, and the one with more marks shows until it's erased. A real one comes before the sample.
 
 ## The code
 
