@@ -9,16 +9,6 @@ It has no server, and keeps everything in the browser. It's written in Stet, who
     stet prove          # checks the proofs
     stet release        # writes the site to site/dist
 
-## Questions for the owner
-
-The brief doesn't settle these, and each can do harm as it stands. Please answer them before a release.
-
-1. **Should someone who applies twice be caught?** Each row is an applicant, so two rows from one person can win two awards, which shows only when the names are revealed. The form could point out rows with the same name, or refuse them, though two people can share one.
-2. **Should picks be final once the names have been seen?** The reader can reveal the names, unpick one from a tie and pick another, or correct a mark. The results don't show that. The page could refuse it, or note it there.
-3. **Should Undo bring picks back?** One stray Z after the reading clears them with no warning, and giving the same mark again doesn't restore them. The page could ask first, or remember them.
-4. **Should a lone name in lower case be hidden?** "i'm ada" shows. Hiding it would also black out every "will" in Will's answers, which gives his name away.
-5. **Should Erase remove saved work that can't be read?** That's kept, in case it can be recovered. So its names, and the warning, stay until the browser's data for the site is cleared.
-
 ## Using it
 
 1. **Paste** the answers from a spreadsheet, with a row of headings and a row for each applicant, and tick the columns that hold the applicant's name. Paste a guide whose questions match those headings, as in `Need | 3 | 5 | A specific gap in funding`, which is a weight of 3 and marks from 0 to 5. Or try the sample, where a stand-in can score a round for you.
@@ -27,6 +17,33 @@ The brief doesn't settle these, and each can do harm as it stands. Please answer
 4. Under **Awards**, settle any tie, reveal the names, and print or download the results. Each early exit is explained there.
 
 The ⋯ menu changes the number of awards, downloads a backup, or erases the competition.
+
+## Changes after the names were seen
+
+Marks, picks and the number of awards can still be changed after the names are revealed, and the results say so.
+
+- The page remembers the marks, the number of awards and the winners as they were at the first reveal. Hiding the names, revealing them again, Undo, a reload and a backup all keep that.
+- Under "Changed after the names were seen", Awards lists whatever differs now, on screen and in print: each mark, then and now, either of which may be "unread"; the number of awards, then and now; and who gained or lost an award. Gains and losses are listed only while the awards are decided.
+- Something that's been put back as it was isn't listed. With no differences, there's no such section.
+- The download has the same in its last column, on each applicant's row. A changed number of awards goes beside each gain or loss, so it isn't there while the awards are undecided.
+- While names are hidden, all of this goes by applicants' numbers.
+- A competition that was saved before the page kept this record counts from the state in which it's opened if its names are showing, and otherwise from its next reveal.
+
+**Going back to a backup from before the reveal, or starting again, leaves no trace.**
+
+## Applying twice
+
+Two people can share a name, so rows with the same name are pointed out and never refused. Each is still an applicant, and each can win.
+
+- Names are the same if they differ only in case, or in how much space is between their words. Blank names never match. **Other spellings aren't caught,** such as "Lee, Ada", "AdaLee" or "Adá Lee" for "Ada Lee".
+- The form lists each such group by its sheet rows, as soon as the name's columns are ticked.
+- While names are showing, a winner whose name is also on other rows has a note of those rows: on screen, in print, and at the end of their "Why" in the download. Nothing hints at it while names are hidden.
+
+## What asks first
+
+- An Undo that would clear picks from a tie asks first, by key or by button. Declining changes nothing, and cleared picks don't come back. Any other Undo is immediate. If another tab changes the marks, picks or awards while you're being asked, a yes undoes nothing, and the page says so.
+- Saved work that can't be read may hold applicants' names. Its warning, on the first screen, has a button that erases all of it and nothing else, after asking. Any that turns up while you're being asked stays, with its warning.
+- Erasing a competition asks too, and leaves unreadable work alone.
 
 ## How pasted text is read
 
