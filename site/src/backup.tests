@@ -78,3 +78,20 @@ test "a backup is refused for each rule that it can break" {
   expect laptop.has_text(css(".toasts"), "That file isn't a backup")
   expect laptop.is_visible("Paste the answers to begin.")
 }
+
+// At the first reveal, Cleo had been picked, and Ada's mark was a 4.
+const first_reveal =
+  `"seed":1,"revealed":{"scores":{"scales":[{"weight":3,"full_marks":5}],"awards":2,`
+    + `"marks":[[4],[3],[3]]},"history":[],"picks":[2]}`
+
+test "a backup is refused if its first reveal was undecided, or isn't of the same competition" {
+  (sound, broken) = each(
+    (`"picks":[2]`, `"picks":[]`),
+    (`"weight":3`, `"weight":2`),
+    ("[3]]", "[3],[0]]"),
+    ("[[4]", "[[6]"),
+  )
+  laptop = open_backup(decided.replace(`"seed":1`, first_reveal.replace(sound, broken)))
+  expect laptop.has_text(css(".toasts"), "That file isn't a backup")
+  expect open_backup(decided.replace(`"seed":1`, first_reveal)).is_visible("See the winners")
+}

@@ -4,6 +4,7 @@ import json { Json }
 import random
 import ./judging { Judging }
 import ./masking
+import ./revisions { Revision }
 import ./rounds
 import ./scores { Cell, Mark, Scale, Scores }
 
@@ -29,13 +30,23 @@ pub type Competition {
   pub readonly is_sample: Bool = false,
   applications: List<Application>,
   seed: u32,
+  // The judging as it was at the first reveal, once any move has been made since.
+  revealed: Judging? = none,
 }
   claim @questions.size == @judging.scores.scales.size
   claim @applications.size == @judging.scores.marks.size
   claim every application in @applications { application.answers.size == @questions.size }
   claim not @shows_names or @judging.stage() == :decided
+  claim if @revealed is some(then) {
+    then.stage() == :decided and revisions.can_compare(then.scores, @judging.scores)
+  }
 
 pub Competition is Json
+
+// What the results are compared with, if the names have ever been seen.
+spec fn Competition.first_reveal(self) -> Judging? {
+  if @revealed is none and @shows_names { @judging } else { @revealed }
+}
 
 // The applicants are shuffled, so that their numbers say nothing about the order of the sheet.
 pub fn Competition.new(take plan: Plan, seed: u32, is_sample: Bool = false) -> Competition {
@@ -49,7 +60,7 @@ pub fn Competition.new(take plan: Plan, seed: u32, is_sample: Bool = false) -> C
   claim result.judging.scores.awards == plan.awards and result.is_sample == is_sample
 
   // It begins with the names hidden, and nothing marked or picked.
-  claim not result.shows_names
+  claim not result.shows_names and result.first_reveal() is none
   claim result.judging.history.is_empty() and result.judging.picks.is_empty()
   claim every row in result.judging.scores.marks {
     every mark in row { mark is none }
@@ -91,7 +102,22 @@ pub fn Competition.apply(edit self, move: Move) {
   }
 
   // No move changes the applications, the questions or the order of the reading.
-  claim identical(self, Competition { ..old self, judging: @judging, shows_names: @shows_names })
+  claim identical(self, Competition {
+    ..old self,
+    judging: @judging,
+    shows_names: @shows_names,
+    revealed: @revealed,
+  })
+
+  // The first reveal fixes what the results are compared with, and no later move alters that.
+  claim match (old self).first_reveal() {
+    some(then) => @first_reveal() == then
+    none => if @shows_names { @first_reveal() == @judging } else { @first_reveal() is none }
+  }
+
+  // Keeping it here, and not at the reveal, also covers a competition that was saved with its names
+  // showing before there was such a record.
+  if @shows_names and @revealed is none { @revealed = @judging }
 
   var wants_names = replace(edit @shows_names, false)
   match move {
@@ -116,6 +142,18 @@ pub fn Competition.next_answer(self) -> Cell? {
   claim if @shows_names { result is none }
 
   rounds.next_answer(@judging.scores, @seed)
+}
+
+// What has changed since the names were first seen.
+pub fn Competition.revisions(self) -> List<Revision> {
+  claim match @first_reveal() {
+    some(then) => every revision: Revision {
+      result.has(revision) == revisions.is_difference(revision, then, @judging)
+    }
+    none => result.is_empty()
+  }
+
+  if @revealed is some(then) { revisions.between(then, @judging) } else { [] }
 }
 
 pub fn Competition.person(self, who: Size) -> Person? {

@@ -62,3 +62,41 @@ test "someone with no name goes by their row, but only once the names are reveal
   competition.apply(:hide_names)
   expect competition.label(0) == "No. 001"
 }
+
+test "what's changed before the first reveal isn't a revision, even after a refused reveal" {
+  var competition = judged([4, 4, 1])
+  moves: List<Move> = [
+    :give(answer_of(2), 2), :pick(1), :unpick(1), :pick(0), :show_names, :hide_names,
+  ]
+  for move in moves {
+    competition.apply(move)
+    expect competition.revisions() == []
+  }
+}
+
+test "revisions count from the first reveal, through a second one and a reload" {
+  var competition = judged([4, 2, 1])
+  moves: List<Move> = [:hide_names, :give(answer_of(1), 3), :show_names, :give(answer_of(1), 5)]
+  for move in moves {
+    competition.apply(move)
+    competition = json.decode<Competition>(json.encode(competition))
+  }
+
+  expect competition.revisions() == [:mark(answer_of(1), 2, 5), :gained(1), :lost(0)]
+  for _ in 0..2 { competition.apply(:undo) }
+  expect competition.revisions() == []
+}
+
+test "an Undo that goes back past the reveal is a revision, and nobody loses while it's undecided" {
+  var competition = judged([4, 2, 0])
+  competition.apply(:undo)
+  expect competition.revisions() == [:mark(answer_of(2), 0, none)]
+}
+
+test "a new number of awards is a revision at once, and its gain only once that's decided" {
+  var competition = judged([4, 2, 2])
+  competition.apply(:set_awards(2))
+  expect competition.revisions() == [:awards(1, 2)]
+  competition.apply(:pick(2))
+  expect competition.revisions() == [:awards(1, 2), :gained(2)]
+}

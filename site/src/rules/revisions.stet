@@ -1,0 +1,59 @@
+// What differs between the judging as it was at the first reveal, and as it is now. Applicants are
+// known here only by their positions, so nothing that's listed can give a name away.
+import ./judging { Judging }
+import ./scores { Cell, Mark, Scores }
+
+pub type Revision =
+  | mark(cell: Cell, then: Mark?, now: Mark?)
+  | awards(then: Int, now: Int)
+  | gained(who: Size)
+  | lost(who: Size)
+
+// They have the same questions, and as many applicants.
+pub fn can_compare(then: Scores, now: Scores) -> Bool {
+  then.scales == now.scales and then.marks.size == now.marks.size
+}
+
+pub spec fn is_difference(revision: Revision, then: Judging, now: Judging) -> Bool {
+  match revision {
+    :mark(cell, before, after) => now.scores.has(cell)
+      and before == then.scores.mark(cell)
+      and after == now.scores.mark(cell)
+      and before != after
+    :awards(before, after) =>
+      before == then.scores.awards and after == now.scores.awards and before != after
+    :gained(who) =>
+      now.stage() == :decided and now.winners().has(who) and not then.winners().has(who)
+    :lost(who) => now.stage() == :decided and then.winners().has(who) and not now.winners().has(who)
+  }
+}
+
+pub fn between(then: Judging, now: Judging) -> List<Revision> {
+  require can_compare(then.scores, now.scores)
+  claim every revision: Revision { result.has(revision) == is_difference(revision, then, now) }
+
+  var found = changed_marks(then.scores, now.scores)
+  if then.scores.awards != now.scores.awards {
+    found.push(:awards(then.scores.awards, now.scores.awards))
+  }
+
+  if now.stage() != :decided { return found }
+  (won, wins) = (then.winners(), now.winners())
+  found
+    + wins.filter(who => not won.has(who)).map(who => Revision.gained(who))
+    + won.filter(who => not wins.has(who)).map(who => Revision.lost(who))
+}
+
+fn changed_marks(then: Scores, now: Scores) -> List<Revision> {
+  require can_compare(then, now)
+
+  var found = List<Revision>()
+  for applicant, row in now.marks {
+    for question, mark in row {
+      cell = Cell { applicant, question }
+      if then.mark(cell) != mark { found.push(:mark(cell, then.mark(cell), mark)) }
+    }
+  }
+
+  found
+}
