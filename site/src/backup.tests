@@ -1,20 +1,7 @@
-import test_tabs { BrowserTab, css, open_tab }
-import ./views/steps { read, shown, start }
+import test_tabs { css, open_tab }
+import ./views/steps { backup_of, open_backup, read, shown, start }
 
 with test_tabs
-
-fn open_backup(text: Str) -> BrowserTab {
-  tab = open_tab("/", browser: "laptop")
-  tab.add_file("backup.json", "application/json", text.bytes)
-  tab.type(css(".pitch input[type=file]"), "backup.json")
-  tab
-}
-
-fn backup_of(tab: BrowserTab) -> Text {
-  tab.click("More")
-  tab.click("Download a backup")
-  tab.downloads()[0].text()
-}
 
 test "a backup carries on from the same answer in another browser" {
   tab = start()

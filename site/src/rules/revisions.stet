@@ -57,3 +57,24 @@ fn changed_marks(then: Scores, now: Scores) -> List<Revision> {
 
   found
 }
+
+// The number of awards is nobody's own.
+pub fn Revision.applicant(self) -> Size? {
+  match self {
+    :mark(cell, _, _) => cell.applicant
+    :gained(who) | :lost(who) => who
+    :awards(_, _) => none
+  }
+}
+
+// `titles` has each question's title.
+pub fn Revision.describe(self, titles: [Text]) -> Text {
+  match self {
+    :mark(cell, then, now) => "{titles[cell.question]}, from {mark_text(then)} to {mark_text(now)}"
+    :awards(then, now) => "Number of awards, from {then} to {now}"
+    :gained(_) => "Gained an award"
+    :lost(_) => "Lost an award"
+  }
+}
+
+fn mark_text(mark: Mark?) -> Text { mark.map(it => "{it}") else "unread" }

@@ -8,6 +8,7 @@ import ../rules/competition { Competition }
 import ../rules/judging { Judging }
 import ../rules/report
 import ./exits { EarlyExits }
+import ./revised { Revised }
 import ./tie { Tie }
 
 fn headline(judged: Judging) -> Text {
@@ -63,6 +64,7 @@ pub view Awards(competition: Competition) {
         </small>
       }
     </section>
+    <Revised competition={competition}/>
     <Tie competition={competition}/>
     <EarlyExits competition={competition} everyone={@everyone}/>
   </div>

@@ -1,6 +1,5 @@
-import csv
 import test_tabs { BrowserTab, css, role }
-import ./steps { five_applicants, open_row, read, start }
+import ./steps { download, five_applicants, open_row, read, start }
 
 with test_tabs
 
@@ -135,11 +134,6 @@ test "early exits with the same figures are all listed, under one reason" {
   tab.click("Reveal the names")
   expect tab.is_visible("3 early exits") and tab.texts(css(".exit .standing")) == ["Safe", "Out"]
   expect tab.texts(css(".exit:last-child button")).sorted() == ["Dev Rao", "Eva Stone"]
-}
-
-fn download(tab: BrowserTab) -> List<List<Text>> {
-  tab.click("Download the results")
-  csv.rows(tab.downloads().last()?.text() else "", ',')
 }
 
 test "the results download with every mark, and with names only once they're revealed" {

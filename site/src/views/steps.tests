@@ -1,4 +1,5 @@
 // What the page tests share: a small competition, and the steps that a reader takes in it.
+import csv
 import test_tabs { BrowserTab, css, open_tab, role, wait }
 
 // Each answer ends with the mark that it deserves.
@@ -57,4 +58,55 @@ pub fn open_row(tab: BrowserTab, row: Size) -> Text {
   name = tab.texts(css("tbody .link"))[row]
   tab.click(name)
   name
+}
+
+pub fn download(tab: BrowserTab) -> List<List<Text>> {
+  tab.click("Download the results")
+  csv.rows(tab.downloads().last()?.text() else "", ',')
+}
+
+pub fn open_backup(text: Str) -> BrowserTab {
+  tab = open_tab("/", browser: "laptop")
+  tab.add_file("backup.json", "application/json", text.bytes)
+  tab.type(css(".pitch input[type=file]"), "backup.json")
+  tab
+}
+
+pub fn backup_of(tab: BrowserTab) -> Text {
+  tab.click("More")
+  tab.click("Download a backup")
+  tab.downloads()[0].text()
+}
+
+// Ada, Ben and Cy wrote "Rent", "Fees" and "Books", and are given these marks for one award. It
+// ends under Awards.
+pub fn three_marked(ada: Int, ben: Int, cy: Int) -> BrowserTab {
+  tab = start(
+    answers: "Name,Need\nAda Lee,Rent {ada}\nBen Osei,Fees {ben}\nCy Park,Books {cy}",
+    guide: "Need | 3 | 5",
+    awards: 1,
+  )
+  _ = read(tab)
+  tab.click(role(:tab, "Awards"))
+  tab
+}
+
+// What the tie calls the applicant who wrote this, where there's just one question.
+pub fn contender(tab: BrowserTab, word: Str) -> Text {
+  at = tab.texts(css(".contender .answer")).find_where(answer => answer.contains(word))
+  tab.texts(css(".contender h3"))[at else panic("nobody in the tie wrote that")]
+}
+
+pub fn pick_and_reveal(tab: BrowserTab, word: Str) {
+  tab.click("Pick {contender(tab, word)}")
+  tab.click("Reveal the names")
+}
+
+// Corrects the mark of the answer that has this word, and ends under Awards.
+pub fn correct(tab: BrowserTab, word: Str, mark: Int) {
+  tab.click(role(:tab, "Marks"))
+  tab.type("Search", word)
+  tab.click("Change")
+  tab.click("Give {mark}")
+  tab.click(role(:tab, "Awards"))
 }
