@@ -2,6 +2,7 @@
 import csv
 import ./accounts
 import ./competition { Competition, code }
+import ./revisions
 
 // Excel needs this to read the file as UTF-8.
 const byte_order_mark = "\u{feff}"
@@ -12,7 +13,9 @@ pub fn to_csv(competition: Competition) -> Text {
   headings: List<Text> = [
     "Number", "Name", "Sheet row", "Award", "Standing", "Lowest total", "Highest total", "Why",
   ]
-  sheet.write_row(headings + competition.questions.map(question => question.title))
+  titles = competition.questions.map(question => question.title)
+  revised = competition.revisions()
+  sheet.write_row(headings + titles + [revisions.heading])
   for account in accounts.of(competition.judging) {
     person = competition.person(account.who)
     cells: List<Text> = [
@@ -26,7 +29,8 @@ pub fn to_csv(competition: Competition) -> Text {
       account.reason(scores.awards),
     ]
     marks = scores.marks[account.who].map(mark => mark.map(it => "{it}") else "unread")
-    sheet.write_row(cells + marks)
+    changed = revisions.for_row(revised, account.who).map(it => it.describe(titles))
+    sheet.write_row(cells + marks + [changed.join("; ")])
   }
 
   "{byte_order_mark}{sheet.take_text()}"

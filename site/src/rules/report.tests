@@ -23,6 +23,8 @@ fn pasted(seed: u32) -> Competition {
   )
 }
 
+data Seen { marks: List<List<Int?>>, awards: Int, winners: List<Int> }
+
 // The model knows applicants by their places in the sheet, and shares no code with the rules.
 data Model {
   marks: List<List<Int?>> = List.filled(4, [none, none]),
@@ -30,6 +32,7 @@ data Model {
   awards: Int = 2,
   picks: List<Int> = [],
   shows_names: Bool = false,
+  first_seen: Seen? = none,
 }
 
 const rows: List<Int> = [0, 1, 2, 3]
@@ -58,6 +61,8 @@ fn Model.is_decided(self) -> Bool {
   not @is_reading() and rows.count(row => @fate(row) == :wins) + @picks.size == @awards
 }
 
+fn Model.winners(self) -> List<Int> { rows.filter(row => @fate(row) == :wins or @picks.has(row)) }
+
 fn Model.apply(edit self, move: Move, row_of: [Int]) {
   (fates, awards) = (rows.map(row => @fate(row)), @awards)
   match move {
@@ -81,6 +86,34 @@ fn Model.apply(edit self, move: Move, row_of: [Int]) {
 
   if @is_reading() or @awards != awards or rows.map(row => @fate(row)) != fates { @picks.clear() }
   if not @is_decided() { @shows_names = false }
+  if @shows_names and @first_seen is none {
+    @first_seen = Seen { marks: @marks, awards: @awards, winners: @winners() }
+  }
+}
+
+fn written(mark: Int?) -> Text {
+  if mark is some(given) { "{given}" } else { "unread" }
+}
+
+fn Model.changed(self, row: Int) -> Text {
+  seen = @first_seen else return ""
+  var parts = List<Text>()
+  for at, title in titles {
+    (then, now) = (seen.marks[row][at], @marks[row][at])
+    if then != now {
+      parts.push("{title}, from {written(then)} to {written(now)}")
+    }
+  }
+
+  if @is_decided() and seen.winners.has(row) != @winners().has(row) {
+    if seen.awards != @awards {
+      parts.push("Number of awards, from {seen.awards} to {@awards}")
+    }
+
+    parts.push(if seen.winners.has(row) { "Lost an award" } else { "Gained an award" })
+  }
+
+  parts.join("; ")
 }
 
 // A row of the results, less the applicant's number and the reason.
@@ -95,8 +128,8 @@ fn Model.result(self, row: Int) -> Text {
     :unknown => "undecided,Tied"
   }
 
-  marks = @marks[row].map(mark => if mark is some(given) { "{given}" } else { "unread" })
-  "{person},{outcome},{@total(row, false)},{@total(row, true)},{marks.join(",")}"
+  marks = @marks[row].map(written)
+  "{person},{outcome},{@total(row, false)},{@total(row, true)},{marks.join(",")},{@changed(row)}"
 }
 
 type Who = Int where 0 <= it <= 3
@@ -111,6 +144,7 @@ type Step =
   | undo
   | pick(Who)
   | unpick(Who)
+  | settle_and_reveal(Who)
   | set_awards(AwardCount)
   | show_names
   | hide_names
@@ -131,6 +165,10 @@ fn moves(step: Step, competition: Competition) -> List<Move> {
     :undo => [:undo]
     :pick(who) => [:pick(who)]
     :unpick(who) => [:unpick(who)]
+    :settle_and_reveal(first) => {
+      picks = List.filled_by(4, after => Move.pick((first + after) % 4))
+      moves(:read_the_rest, competition) + picks + [Move.show_names]
+    }
     :set_awards(count) => [:set_awards(count)]
     :show_names => [:show_names]
     :hide_names => [:hide_names]

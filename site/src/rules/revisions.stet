@@ -3,6 +3,8 @@
 import ./judging { Judging }
 import ./scores { Cell, Mark, Scores }
 
+pub const heading = "Changed after the names were seen"
+
 pub type Revision =
   | mark(cell: Cell, then: Mark?, now: Mark?)
   | awards(then: Int, now: Int)
@@ -65,6 +67,22 @@ pub fn Revision.applicant(self) -> Size? {
     :gained(who) | :lost(who) => who
     :awards(_, _) => none
   }
+}
+
+// What goes on an applicant's row of the results. A changed number of awards goes beside each gain
+// or loss.
+pub fn for_row(revised: [Revision], who: Size) -> List<Revision> {
+  claim every revision: Revision {
+    result.has(revision)
+      == (revised.has(revision) and match revision {
+        :mark(cell, _, _) => cell.applicant == who
+        :gained(other) | :lost(other) => other == who
+        :awards(_, _) => revised.has(:gained(who)) or revised.has(:lost(who))
+      })
+  }
+
+  has_moved = revised.has(:gained(who)) or revised.has(:lost(who))
+  revised.filter(it => if it.applicant() is some(owner) { owner == who } else { has_moved })
 }
 
 // `titles` has each question's title.

@@ -145,6 +145,7 @@ test "the results download with every mark, and with names only once they're rev
   rows = download(tab)
   expect rows.map(row => row[3]) == ["Award", "yes", "yes", "no", "no", "no"]
   expect rows[1][1..7].join(",") == "Ada Lee,2,yes,Safe,15,19"
-  expect rows[0][8..].join(",") == "Plan,Need" and rows[1][8..].join(",") == "unread,5"
+  expect rows[0][8..].join(",") == "Plan,Need,Changed after the names were seen"
+  expect rows[1][8..].join(",") == "unread,5,"
   expect rows[3][7] == "Tied at the cutoff with 13 points, and wasn't picked by the reader."
 }

@@ -1,21 +1,21 @@
-// Whatever differs from the first reveal, so that the results don't pass for blind when they
-// aren't.
+// Whatever differs from the first reveal, so that a later choice can't pass for a blind one.
 import ../rules/competition { Competition }
+import ../rules/revisions
 
 pub view Revised(competition: Competition) {
-  revisions = competition.revisions()
+  revised = competition.revisions()
 
-  if revisions.is_empty() { return }
+  if revised.is_empty() { return }
 
   titles = competition.questions.map(question => question.title)
 
   <section class="panel revised">
     <hgroup>
-      <h2>"Changed after the names were seen"</h2>
+      <h2>{revisions.heading}</h2>
       <p>"Each of these differs from how it stood when the names were first revealed."</p>
     </hgroup>
     <ul>
-      for at, revision in revisions key at {
+      for at, revision in revised key at {
         <li>
           if revision.applicant() is some(who) {
             <span>

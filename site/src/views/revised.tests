@@ -1,6 +1,6 @@
 import test_tabs { BrowserTab, css, open_tab, role, wait }
 import ./steps {
-  backup_of, contender, correct, open_backup, pick_and_reveal, read, start, three_marked,
+  backup_of, contender, correct, download, open_backup, pick_and_reveal, read, start, three_marked,
 }
 
 with test_tabs
@@ -13,18 +13,28 @@ fn listed(tab: BrowserTab) -> List<Text> {
   lines
 }
 
+// Each name in the download, or else each number, with its cell in the last column.
+fn downloaded(tab: BrowserTab) -> List<Text> {
+  rows = download(tab)
+  last = rows[0].size - 1
+  expect rows[0][last] == heading
+  rows[1..].map(row => "{if row[1].is_empty() { row[0] } else { row[1] }}: {row[last]}")
+}
+
 test "a pick that's moved after the reveal is listed, in print, after a reload and in a backup" {
+  set_time_limit(120s)
   tab = three_marked(4, 4, 1)
   tab.click("Pick {contender(tab, "Fees")}")
   tab.click("Unpick {contender(tab, "Fees")}")
   pick_and_reveal(tab, "Rent")
-  expect listed(tab) == []
+  expect listed(tab) == [] and downloaded(tab) == ["Ada Lee: ", "Ben Osei: ", "Cy Park: "]
 
   tab.click("Unpick Ada Lee")
   expect listed(tab) == []
   pick_and_reveal(tab, "Fees")
   var seen = tab
-  match each("screen", "print", "reload", "backup") {
+  way = each("screen", "print", "reload", "backup")
+  match way {
     "print" => tab.set_printing(true)
     "reload" => {
       wait(1s)
@@ -39,6 +49,8 @@ test "a pick that's moved after the reveal is listed, in print, after a reload a
   }
 
   expect listed(seen) == ["Ben Osei (row 3): Gained an award", "Ada Lee (row 2): Lost an award"]
+  if way == "print" { tab.set_printing(false) }
+  expect downloaded(seen) == ["Ben Osei: Gained an award", "Ada Lee: Lost an award", "Cy Park: "]
 }
 
 test "a correction is listed with the award that it moves, until both are put back" {
@@ -63,6 +75,10 @@ test "a correction that makes a tie is listed by number, with no gain or loss" {
   correct(tab, "Rent", 4)
   expect listed(tab) == ["{contender(tab, "Rent")}: Need, from 5 to 4"]
   expect not ["Ada", "Ben", "Cy", "row"].any(word => tab.screen().contains(word))
+  expect downloaded(tab).filter(row => not row.ends_with(": ")) == listed(tab)
+  expect not ["Ada", "Ben", "Cy"].any(
+    name => download(tab).any(row => row.join(",").contains(name))
+  )
 
   pick_and_reveal(tab, "Rent")
   expect listed(tab) == ["Ada Lee (row 2): Need, from 5 to 4"]
@@ -75,6 +91,7 @@ test "gains and losses go by number too, while the names are hidden" {
   tab.click("Unpick Ada Lee")
   tab.click("Pick {ben}")
   expect listed(tab) == ["{ben}: Gained an award", "{ada}: Lost an award"]
+  expect downloaded(tab)[..2] == listed(tab)
 }
 
 test "a skipped answer that's read anyway is listed, and so is another award" {
@@ -102,6 +119,11 @@ test "a skipped answer that's read anyway is listed, and so is another award" {
     "Ben Osei (row 3): Plan, from unread to 3",
     "Number of awards, from 1 to 2",
     "Ben Osei (row 3): Gained an award",
+  ]
+  expect downloaded(tab) == [
+    "Ada Lee: ",
+    "Ben Osei: Plan, from unread to 3; Number of awards, from 1 to 2; Gained an award",
+    "Cy Park: ",
   ]
 }
 

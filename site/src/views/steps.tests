@@ -75,7 +75,7 @@ pub fn open_backup(text: Str) -> BrowserTab {
 pub fn backup_of(tab: BrowserTab) -> Text {
   tab.click("More")
   tab.click("Download a backup")
-  tab.downloads()[0].text()
+  tab.downloads().last()?.text() else ""
 }
 
 // Ada, Ben and Cy wrote "Rent", "Fees" and "Books", and are given these marks for one award. It
