@@ -1,5 +1,6 @@
 // Reads the sheet of answers, and matches its columns to the guide's questions by their headings.
 import ../rules/competition { Application, Person, Plan, Question }
+import ../rules/namesakes
 import ./guide { Criterion }
 import ./sheet { Problem, Row }
 
@@ -79,8 +80,17 @@ fn name_in(row: Row, names: [Size]) -> Text {
   names.map(column => row.cell(column)).filter(part => not part.is_empty()).join(" ")
 }
 
+fn person_in(row: Row, names: [Size]) -> Person {
+  Person { name: name_in(row, names), row: row.number }
+}
+
 pub fn Answers.first_applicant(self, ticked: [Size]) -> Text {
   name_in(@rows[0], @name_columns(ticked))
+}
+
+pub fn Answers.shared_names(self, ticked: [Size]) -> List<List<Int>> {
+  names = @name_columns(ticked)
+  namesakes.groups(@rows.map(row => person_in(row, names)))
 }
 
 // The headings that look like questions, for a first draft of the guide.
@@ -207,8 +217,5 @@ pub fn Answers.match_to(self, criteria: [Criterion], ticked: [Size], awards: Int
 }
 
 fn application(row: Row, names: [Size], scored: [Size]) -> Application {
-  Application {
-    person: Person { name: name_in(row, names), row: row.number },
-    answers: scored.map(column => row.cell(column)),
-  }
+  Application { person: person_in(row, names), answers: scored.map(column => row.cell(column)) }
 }

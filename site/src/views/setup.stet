@@ -8,6 +8,7 @@ import ../intake/answers { Answers, Matched }
 import ../intake/guide
 import ../intake/ticks { Ticks }
 import ../rules/competition { Competition }
+import ../rules/namesakes
 
 const answers_example = "Name, Need, Plans\nAda Lee, My rent has doubled…, I will study law…\nBen Osei, I support my sister…, I hope to teach…"
 const guide_example = "Question | Weight | Out of | What to look for\nNeed | 3 | 5 | A specific gap in funding\nPlans | 1 | 5 | A definite course"
@@ -167,6 +168,8 @@ view PasteBox(
 }
 
 view NameColumns(sheet: Answers, edit name_ticks: Ticks) {
+  live shared_names = sheet.shared_names(@name_ticks.columns)
+
   <fieldset class="names">
     <legend>"Which columns hold the applicant's name?"</legend>
     <div class="row">
@@ -191,6 +194,18 @@ view NameColumns(sheet: Answers, edit name_ticks: Ticks) {
         "The first applicant is " <strong>{name}</strong> "."
       }
     </p>
+    if not @shared_names.is_empty() {
+      <div class="alert warning namesakes" role="status">
+        <ul>
+          for at, rows in @shared_names key at {
+            <li>"The same name is on {namesakes.describe_rows(rows)}."</li>
+          }
+        </ul>
+        <p>
+          "Check whether someone has applied twice. You can still start, and each row counts as an applicant."
+        </p>
+      </div>
+    }
   </fieldset>
 }
 

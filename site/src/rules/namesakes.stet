@@ -1,0 +1,27 @@
+// Finds the rows that have the same name, which may be one person who has applied twice.
+import unicode
+import ./competition { Person }
+
+// Names are the same if they differ only in case, or in how much space is between their words.
+fn plain_name(person: Person) -> Text { unicode.name_key(unicode.words(person.name).join(" ")) }
+
+// For each name that's on several rows, those rows, in the sheet's order. Blank names never match.
+pub fn groups(people: [Person]) -> List<List<Int>> {
+  var found = List<List<Int>>()
+  for name, group in people.sorted_by(person => person.row).group_by(plain_name) {
+    if not name.is_empty() and group.size > 1 { found.push(group.map(person => person.row)) }
+  }
+
+  found
+}
+
+pub fn describe_rows(rows: [Int]) -> Text {
+  require not rows.is_empty()
+
+  (numbers, last) = (rows.map(row => "{row}"), rows.size - 1)
+  if last == 0 {
+    "row {numbers[0]}"
+  } else {
+    "rows {numbers[..last].join(", ")} and {numbers[last]}"
+  }
+}
