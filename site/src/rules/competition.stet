@@ -4,6 +4,7 @@ import json { Json }
 import random
 import ./judging { Judging }
 import ./masking
+import ./namesakes
 import ./revisions { Revision }
 import ./rounds
 import ./scores { Cell, Mark, Scale, Scores }
@@ -162,6 +163,13 @@ pub fn Competition.person(self, who: Size) -> Person? {
   claim if result is some(person) { person == @applications[who].person }
 
   if @shows_names { @applications[who].person } else { none }
+}
+
+// The rows of each name that's shared. Nothing hints at them while the names are hidden.
+pub fn Competition.shared_names(self) -> List<List<Int>> {
+  claim if not @shows_names { result.is_empty() }
+
+  if @shows_names { namesakes.groups(@applications.map(it => it.person)) } else { [] }
 }
 
 pub fn Competition.answer(self, cell: Cell) -> Text {

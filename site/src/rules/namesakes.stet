@@ -15,6 +15,13 @@ pub fn groups(people: [Person]) -> List<List<Int>> {
   found
 }
 
+// The note for a winner, if their name is showing and their row is in one of the groups.
+pub fn note(shared_names: [List<Int>], winner: Person?) -> Text? {
+  row = try winner?.row
+  others = shared_names.filter(rows => rows.has(row)).flat_map(rows => rows.filter(it => it != row))
+  if others.is_empty() { none } else { "The same name is also on {describe_rows(others)}." }
+}
+
 pub fn describe_rows(rows: [Int]) -> Text {
   require not rows.is_empty()
 

@@ -41,3 +41,10 @@ test "each shared name's rows are found in order, however the people are shuffle
 expect describe_rows([4]) == "row 4"
 expect describe_rows([2, 4]) == "rows 2 and 4"
 expect describe_rows([2, 4, 10]) == "rows 2, 4 and 10"
+
+test "a note has the other rows of the winner's own group" {
+  shared_names: List<List<Int>> = [[2, 6], [3, 5, 7]]
+  notes = on_rows(["A", "B", "C"]).map(person => note(shared_names, person))
+  expect notes
+    == ["The same name is also on row 6.", "The same name is also on rows 5 and 7.", none]
+}

@@ -2,6 +2,7 @@
 import csv
 import ./accounts
 import ./competition { Competition, code }
+import ./namesakes
 import ./revisions
 
 // Excel needs this to read the file as UTF-8.
@@ -14,10 +15,15 @@ pub fn to_csv(competition: Competition) -> Text {
     "Number", "Name", "Sheet row", "Award", "Standing", "Lowest total", "Highest total", "Why",
   ]
   titles = competition.questions.map(question => question.title)
-  revised = competition.revisions()
+  (revised, shared_names) = (competition.revisions(), competition.shared_names())
   sheet.write_row(headings + titles + [revisions.heading])
   for account in accounts.of(competition.judging) {
     person = competition.person(account.who)
+    var why = account.reason(scores.awards)
+    if winners.has(account.who) and namesakes.note(shared_names, person) is some(note) {
+      why.add(" {note}")
+    }
+
     cells: List<Text> = [
       code(account.who),
       person?.name else "",
@@ -26,7 +32,7 @@ pub fn to_csv(competition: Competition) -> Text {
       account.status.label,
       "{account.reach.low}",
       "{account.reach.high}",
-      account.reason(scores.awards),
+      why,
     ]
     marks = scores.marks[account.who].map(mark => mark.map(it => "{it}") else "unread")
     changed = revisions.for_row(revised, account.who).map(it => it.describe(titles))

@@ -209,6 +209,23 @@ test "the results agree with a plain model after each move and reload" (
   }
 }
 
+test "while names are hidden, the results are the same whatever the names are" (
+  steps: [Step; 20],
+  seed: u32,
+) {
+  var competition = pasted(seed)
+  var renamed =
+    json.decode<Competition>(json.encode(competition).replace("Ada", "Zia").replace("Ben", "zia"))
+  for step in steps {
+    for move in moves(step, competition) {
+      competition.apply(move)
+      renamed.apply(move)
+    }
+
+    expect (to_csv(renamed) != to_csv(competition)) == competition.shows_names
+  }
+}
+
 test "a name can't become a formula in the results, and Excel is told that they're UTF-8" {
   sheet = answers.read("Name,Need\n=1+1,Rent\nBen,Fees")
   var competition = Competition(sheet.match_to(guide.read("Need | 1 | 1"), [0], 1).plan, 1)

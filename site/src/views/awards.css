@@ -21,6 +21,7 @@ li { display: grid; min-height: 6rem; margin: 0; break-inside: avoid }
 .winner > :global(svg) { width: 1.5rem; height: 1.5rem; color: var(--safe) }
 .winner strong { font: 600 1.25rem/1.25 var(--font-heading); overflow-wrap: anywhere }
 .winner small { color: var(--muted-foreground) }
+.namesake { margin-top: 0.3rem; font-size: 0.85rem; font-weight: 600 }
 
 @media (prefers-reduced-motion: no-preference) {
   .winner strong { animation: unveil 0.7s ease-out }

@@ -6,6 +6,7 @@ import ../navigation
 import ../rules/accounts { Account }
 import ../rules/competition { Competition }
 import ../rules/judging { Judging }
+import ../rules/namesakes
 import ../rules/report
 import ./exits { EarlyExits }
 import ./revised { Revised }
@@ -29,6 +30,7 @@ pub fn savings(judged: Judging) -> Text {
 pub view Awards(competition: Competition) {
   live everyone = accounts.of(competition.judging)
   live winners = competition.judging.winners()
+  live shared_names = competition.shared_names()
 
   <div class="awards">
     <section class="panel result">
@@ -52,7 +54,7 @@ pub view Awards(competition: Competition) {
       </header>
       <ul class="seats" aria-label="Winners">
         for account in @everyone if @winners.has(account.who) key account.who {
-          <Winner competition={competition} account={account}/>
+          <Winner competition={competition} account={account} shared_names={@shared_names}/>
         }
         for _ in @winners.size..competition.judging.scores.awards {
           <li class="vacant">"Not decided yet"</li>
@@ -88,7 +90,7 @@ view NextStep(competition: Competition) {
   }
 }
 
-view Winner(competition: Competition, account: Account) {
+view Winner(competition: Competition, account: Account, shared_names: List<List<Int>>) {
   <li>
     <button class="plain winner" on.click={navigation.open_applicant(account.who)}>
       <Icon name={icons.award}/>
@@ -97,6 +99,9 @@ view Winner(competition: Competition, account: Account) {
       if account.status == :picked { <small>"Your pick from the tie"</small> }
       if competition.person(account.who) is some(person) {
         <small>"Row {person.row} of the sheet"</small>
+      }
+      if namesakes.note(shared_names, competition.person(account.who)) is some(note) {
+        <span class="namesake">{note}</span>
       }
     </button>
   </li>
