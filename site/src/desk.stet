@@ -1,6 +1,7 @@
 // The competition that's being judged. It's saved in the browser at each move.
 import page
 import storage
+import widgets/dialog
 import widgets/toasts
 import ./rules/changes
 import ./rules/competition { Competition, Move }
@@ -45,6 +46,28 @@ pub action mark_next_answer(mark: Mark) {
   apply(:give(@next_answer else return, mark))
   Window.scroll_into_view("question")
   await sleep(pause_after_mark)
+}
+
+// Cleared picks don't come back, so an Undo that would clear them asks first.
+pub action undo() {
+  skip if running
+
+  (key, judged) = (@id, @current?.judging else return)
+  if judged.undo_clears_picks() {
+    is_sure = await dialog.confirm(
+      "Undo the last mark, and clear your picks?",
+      detail: "Your picks from the tie will go, and giving the mark again won't bring them back.",
+      accept: "Undo and clear the picks",
+      is_destructive: true,
+    )
+    if not is_sure { return }
+    if @id != key or @current?.judging != judged {
+      toasts.show("Nothing was undone, since another tab made a change while you were being asked.")
+      return
+    }
+  }
+
+  apply(:undo)
 }
 
 pub fn correct(cell: Cell, mark: Mark) {

@@ -34,7 +34,7 @@ pub fn press(event: KeyEvent) {
   is_for_field = event.in_text_field and (event.ctrl or event.meta)
   match @listener.press(KeyEvent { ..event, in_text_field: is_for_field }, commands()) {
     some(:give(mark)) => desk.mark_next_answer(mark)
-    some(:undo) => desk.apply(:undo)
+    some(:undo) => desk.undo()
     none => {}
   }
 }

@@ -91,6 +91,17 @@ pub spec fn has_undone(before: Judging, after: Judging) -> Bool {
   has_set(before, after, entry.cell, entry.before) and before.history == after.history + [entry]
 }
 
+pub fn Judging.undo_clears_picks(self) -> Bool {
+  claim every after: Judging {
+    if has_undone(self, after) { result == (after.picks != @picks) }
+  }
+
+  if @picks.is_empty() { return false }
+  var undone = copy self
+  undone.undo()
+  undone.picks.is_empty()
+}
+
 // One mark has changed. The picks stay just if every standing does, and nothing is left to read.
 pub spec fn has_set(before: Judging, after: Judging, cell: Cell, mark: Mark?) -> Bool {
   is_same_tie =

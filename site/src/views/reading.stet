@@ -74,7 +74,7 @@ view UndoButton(judging: Judging) {
   entry = judging.history.last() else return
   mark = judging.scores.mark(entry.cell) else return
 
-  <button class="ghost small" on.click={desk.apply(:undo)}>
+  <button class="ghost small" on.click={desk.undo()}>
     <Icon name={icons.undo_2}/>
     if entry.before is some(before) {
       "Undo the change from {before} to {mark}"
