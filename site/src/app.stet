@@ -11,6 +11,7 @@ const config = site.Config { base: "./" }
 
 // Hours of marks are never erased without asking.
 claim before desk.erase(_) { dialog.confirm returned true }
+claim before desk.erase_unreadable(_) { dialog.confirm returned true }
 
 view Page() {
   <div id="top" class="sheet" on.keydown={keys.press(event)}>

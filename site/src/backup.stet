@@ -1,4 +1,4 @@
-// Moves a competition in and out of the browser as a file, and erases it.
+// Moves a competition in and out of the browser as a file, and erases saved work.
 import browser
 import json
 import widgets/dialog
@@ -32,4 +32,17 @@ pub action ask_to_erase() {
     is_destructive: true,
   )
   if is_sure { desk.erase(id) }
+}
+
+pub action ask_to_erase_unreadable() {
+  skip if running
+
+  keys = desk.unreadable
+  is_sure = await dialog.confirm(
+    "Erase the saved work that can't be read?",
+    detail: "This can't be undone. Nothing else is erased.",
+    accept: "Erase",
+    is_destructive: true,
+  )
+  if is_sure { desk.erase_unreadable(keys) }
 }

@@ -18,7 +18,7 @@ pub live current: Competition? = @saved.all.get(@id)
 
 pub live is_loading = @saved.is_loading
 pub live can_save = not @saved.is_unavailable
-pub live has_unreadable = not @saved.unreadable.is_empty()
+pub live unreadable: List<Text> = @saved.unreadable
 
 fn work_in(competition: Competition) -> (Bool, Size) {
   (not competition.is_sample, competition.judging.history.size)
@@ -32,6 +32,11 @@ pub fn begin(take fresh: Competition) {
 }
 
 pub fn erase(key: Str) { @saved.remove(key) }
+
+// One that another tab has since saved over can be read, and so stays.
+pub fn erase_unreadable(keys: [Text]) {
+  for key in keys.filter(it => @unreadable.has(it)) { @saved.remove(key) }
+}
 
 pub fn apply(move: Move) { @saved.change(@id, it => it.apply(move)) }
 

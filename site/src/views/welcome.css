@@ -1,3 +1,4 @@
+.unreadable { display: flex; flex-wrap: wrap; align-items: center; justify-content: space-between; gap: 0.5rem 1rem }
 .hero { display: grid; grid-template-columns: repeat(2, minmax(0, 1fr)); gap: 1.25rem; align-items: center; margin-block: 0.5rem 1rem }
 .pitch { display: grid; gap: 1.25rem; max-width: 32rem }
 h1 { font-size: clamp(2.2rem, 4.6vw, 3.6rem); line-height: 1.05; letter-spacing: -0.02em }

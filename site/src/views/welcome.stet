@@ -9,10 +9,15 @@ import ./field { Field }
 import ./setup { Setup }
 
 pub view Welcome() {
-  if desk.has_unreadable {
-    <p class="alert warning">
-      "Some work that was saved in this browser can't be read. If you have a backup, open it below."
-    </p>
+  if not desk.unreadable.is_empty() {
+    <div class="alert warning unreadable">
+      <p>
+        "Some work that was saved in this browser can't be read. It may hold applicants' names. If you have a backup, open it below."
+      </p>
+      <button class="small" on.click={backup.ask_to_erase_unreadable()}>
+        "Erase the unreadable work"
+      </button>
+    </div>
   }
   <section class="hero">
     <div class="pitch">
