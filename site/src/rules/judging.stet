@@ -99,7 +99,29 @@ pub fn Judging.undo_clears_picks(self) -> Bool {
   if @picks.is_empty() { return false }
   var undone = copy self
   undone.undo()
+  prove every after: Judging {
+    if has_undone(self, after) { after.scores == undone.scores }
+  } by {
+    if has_undone(self, after) { same_marks_are_same_scores(after.scores, undone.scores) }
+  }
+
   undone.picks.is_empty()
+}
+
+proof fn same_marks_are_same_scores(one: Scores, other: Scores) {
+  require one.scales == other.scales and one.awards == other.awards
+  require one.marks.size == other.marks.size
+  require every cell: Cell {
+    if one.has(cell) { one.mark(cell) == other.mark(cell) }
+  }
+
+  claim one == other
+
+  prove every applicant, row in one.marks { row == other.marks[applicant] } by {
+    prove every question, mark in row { mark == other.marks[applicant][question] } by {
+      prove one.mark(Cell { applicant, question }) == other.mark(Cell { applicant, question })
+    }
+  }
 }
 
 // One mark has changed. The picks stay just if every standing does, and nothing is left to read.

@@ -18,16 +18,18 @@ pub fn can_compare(then: Scores, now: Scores) -> Bool {
 
 pub spec fn is_difference(revision: Revision, then: Judging, now: Judging) -> Bool {
   match revision {
-    :mark(cell, before, after) => now.scores.has(cell)
-      and before == then.scores.mark(cell)
-      and after == now.scores.mark(cell)
-      and before != after
+    :mark(_, _, _) => is_changed_mark(revision, then.scores, now.scores)
     :awards(before, after) =>
       before == then.scores.awards and after == now.scores.awards and before != after
     :gained(who) =>
       now.stage() == :decided and now.winners().has(who) and not then.winners().has(who)
     :lost(who) => now.stage() == :decided and then.winners().has(who) and not now.winners().has(who)
   }
+}
+
+spec fn is_changed_mark(revision: Revision, then: Scores, now: Scores) -> Bool {
+  :mark(cell, before, after) = revision else return false
+  now.has(cell) and before == then.mark(cell) and after == now.mark(cell) and before != after
 }
 
 pub fn between(then: Judging, now: Judging) -> List<Revision> {
@@ -48,16 +50,32 @@ pub fn between(then: Judging, now: Judging) -> List<Revision> {
 
 fn changed_marks(then: Scores, now: Scores) -> List<Revision> {
   require can_compare(then, now)
+  claim every revision: Revision { result.has(revision) == is_changed_mark(revision, then, now) }
 
   var found = List<Revision>()
   for applicant, row in now.marks {
+    invariant every revision: Revision {
+      found.has(revision)
+        == (is_changed_mark(revision, then, now) and is_before(revision, applicant, 0))
+    }
+
     for question, mark in row {
+      invariant every revision: Revision {
+        found.has(revision)
+          == (is_changed_mark(revision, then, now) and is_before(revision, applicant, question))
+      }
+
       cell = Cell { applicant, question }
       if then.mark(cell) != mark { found.push(:mark(cell, then.mark(cell), mark)) }
     }
   }
 
   found
+}
+
+spec fn is_before(revision: Revision, applicant: Int, question: Int) -> Bool {
+  :mark(cell, _, _) = revision else return false
+  cell.applicant < applicant or (cell.applicant == applicant and cell.question < question)
 }
 
 // The number of awards is nobody's own.
