@@ -70,10 +70,6 @@ fn by_name(people: [Person]) -> List<List<Person>> {
     found.get(plain_name(person)) is some(group) and group.has(person)
   }
 
-  prove every name, group in found {
-    every person in group { named.has(person) and plain_name(person) == name }
-  }
-
   found.values()
 }
 

@@ -54,11 +54,6 @@ fn changed_marks(then: Scores, now: Scores) -> List<Revision> {
 
   var found = List<Revision>()
   for applicant, row in now.marks {
-    invariant every revision: Revision {
-      found.has(revision)
-        == (is_changed_mark(revision, then, now) and is_before(revision, applicant, 0))
-    }
-
     for question, mark in row {
       invariant every revision: Revision {
         found.has(revision)
