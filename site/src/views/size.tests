@@ -1,5 +1,10 @@
+import json
 import test_tabs { css, wait }
-import ./steps { start }
+import ../intake/answers
+import ../intake/guide as guides
+import ../rules/competition { Competition }
+import ../rules/scores { Cell }
+import ./steps { download, open_backup, start }
 
 with test_tabs
 
@@ -17,4 +22,29 @@ test "two hundred applicants with five long essays each are read and saved" {
   tab.reload()
   expect tab.texts(css(".rounds small"))[0] == "200 read · 0 left · 0 skipped"
   expect tab.texts(css(".key")) == ["Safe with more than 75", "Out if they can't reach 25"]
+}
+
+// Ten applicants, from this one on, get 5 for every answer, and the rest get `others`.
+fn mark_everyone(edit competition: Competition, first: Int, others: Int) {
+  for applicant in 0..200 {
+    mark = if first <= applicant < first + 10 { 5 } else { others }
+    for question in 0..5 { competition.apply(:give(Cell { applicant, question }, mark)) }
+  }
+}
+
+test "two hundred applicants, who share names in pairs, have every mark changed after the reveal" {
+  set_time_limit(120s)
+  rows = List.filled_by(200, who => "Ada Lee {who / 2},a,b,c,d,e")
+  criteria = guides.read("A | 5 | 5\nB | 4 | 5\nC | 3 | 5\nD | 2 | 5\nE | 1 | 5")
+  sheet = answers.read("Name,A,B,C,D,E\n{rows.join("\n")}")
+  var competition = Competition(sheet.match_to(criteria, [0], 10).plan, 1)
+  mark_everyone(edit competition, 0, 1)
+  competition.apply(:show_names)
+  mark_everyone(edit competition, 10, 2)
+  competition.apply(:show_names)
+
+  tab = open_backup(json.encode(competition))
+  tab.click("See the winners")
+  expect tab.count(css(".revised li")) == 200 * 5 + 20 and tab.count(css(".namesake")) == 10
+  expect download(tab)[1..].sum(row => row[13].split(';').list().size) == 200 * 5 + 20
 }
