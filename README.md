@@ -35,7 +35,7 @@ Marks, picks and the number of awards can still be changed after the names are r
 
 Two people can share a name, so rows with the same name are pointed out and never refused. Each is still an applicant, and each can win.
 
-- Names are the same if they differ only in case, or in how much space is between their words. Blank names never match. **Other spellings aren't caught,** such as "Lee, Ada", "AdaLee" or "Adá Lee" for "Ada Lee".
+- Names are the same if they differ only in case, or in how much space is between their words. Blank names never match. **Other spellings aren't caught,** such as "Lee, Ada", "AdaLee" or "Adá Lee" for "Ada Lee". Spellings with the same capitals do match, such as "Strauß" and "Strauss", or "Yılmaz" and "Yilmaz".
 - The form lists each such group by its sheet rows, as soon as the name's columns are ticked.
 - While names are showing, a winner whose name is also on other rows has a note of those rows: on screen, in print, and at the end of their "Why" in the download. Nothing hints at it while names are hidden.
 

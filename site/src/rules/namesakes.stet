@@ -3,7 +3,12 @@ import unicode
 import ./competition { Person }
 
 // Names are the same if they differ only in case, or in how much space is between their words.
-fn plain_name(person: Person) -> Text { unicode.name_key(unicode.words(person.name).join(" ")) }
+fn plain_name(person: Person) -> Text {
+  key = unicode.name_key(unicode.words(person.name).join(" "))
+
+  // In Turkish, I is the capital of ı, and İ is that of i, which name_key doesn't allow for.
+  key.replace("ı", "i").replace("i\u{307}", "i")
+}
 
 spec fn have_same_name(one: Person, other: Person) -> Bool {
   plain_name(one) == plain_name(other) and not plain_name(one).is_empty()

@@ -7,6 +7,7 @@ test "names are the same whatever their case, and however much space is between 
     ("Ada Lee", "ada  lee"),
     ("Ada Lee", " ADA\u{a0}\n\tLEE "),
     ("Émile Strauß", "éMILE STRAUSS"),
+    ("İpek Yılmaz", "ipek YILMAZ"),
     ("Zoë", "Zoe\u{308}"),
     ("山田 花子", "山田\u{3000}花子"),
   )
