@@ -99,20 +99,26 @@ These are proved of the code in site/src/rules and site/src/intake, for any mark
 | Shuffling keeps each name with its own answers, and the name that's revealed is the one on that application. | competition.stet |
 | The answer that's given to the page is that applicant's answer to that question. While names are hidden, it has been through the blacking out with that applicant's own name, and they go by their number. | competition.stet |
 | The name on an application is given to the rest of the page only while the awards are decided and the reader has asked for names. A backup file always has the names in it. | competition.stet |
+| A new competition has nothing to be compared with. The first reveal fixes the marks, awards and winners that it's compared with, and no later move alters them. For one that was saved with its names showing and no such record, they're those that it's opened with. | competition.stet |
+| Before the first reveal, the list of changes is empty. After it, the list has exactly the marks and the number of awards that differ, each with its true values then and now. It has exactly the gains and losses too while the awards are decided, and none otherwise. | revisions.stet, competition.stet |
+| The changes that are chosen for an applicant's row are exactly their own, and the number of awards if that has changed and they gained or lost one. | revisions.stet |
+| Any two rows with the same name are in a group together, and each group has several rows, all with one name that isn't blank. Which names count as the same is only tested. | namesakes.stet |
+| A competition gives the page no group of shared names while the names are hidden. | competition.stet |
+| The check that's made before an Undo says yes exactly when that Undo would clear picks. That the page then asks is only tested. | judging.stet |
 
-It's also proved, in app.stet, that the page calls `desk.erase` only after the reader has confirmed. That rests on Stet's experimental model of a page.
+It's also proved, in app.stet, that the page calls `desk.erase` and `desk.erase_unreadable` only after the reader has confirmed. That rests on Stet's experimental model of a page.
 
 ### Where the proofs stop
 
 - **They begin after the text has been split** into cells and the guide's numbers have been read. They take `is_same_heading`'s word for whether a heading matches a question.
 - **They end at the values that the views are given.** No proof says what's drawn or downloaded, or that a view passes the right values to a rule.
 - They say that an answer goes through the blacking out, and not what that finds. They give the figures in an explanation, and not its sentence.
-- They don't say that `desk.erase` is the only code that can remove a saved competition, or that it removes the right one. But package.stet lets no file except desk.stet use the browser's storage.
+- They don't say that `desk.erase` and `desk.erase_unreadable` are the only code that can remove saved work, or that they remove the right work. But package.stet lets no file except desk.stet use the browser's storage.
 - They cover calls that return. Only adding up a total is claimed never to panic.
 
 ## What's checked at run time
 
-- A saved competition or a backup is checked as it's read, against the rules that the proofs rely on: marks on their scales, an answer for each question, picks only from a real tie, and names showing only once it's decided. One that breaks any is refused. A mark that was changed by hand to another valid mark isn't noticed.
+- A saved competition or a backup is checked as it's read, against the rules that the proofs rely on: marks on their scales, an answer for each question, picks only from a real tie, names showing only once it's decided, and a first reveal that was decided, on the same scales and with as many applicants. One that breaks any is refused. A mark that was changed by hand to another valid mark isn't noticed, and nor is a first reveal that was taken out by hand.
 - Indexes and `require` lines that the compiler hasn't proved are checked on each call. If one fails, that event is undone, or that view is left blank.
 
 ## What's only tested
@@ -121,8 +127,9 @@ It's also proved, in app.stet, that the page calls `desk.erase` only after the r
 - Which column starts ticked, and that the form passes on the ticks that it shows.
 - That the orders of applicants and answers are shuffled, and that every answer which is asked for could alter the awards. That last is tried on small generated competitions.
 - Blacking out an applicant's own name, and email addresses, inside their answers. It misses a nickname, a name in lower case that isn't next to another part of it, an initial or a one-character name that stands alone, and anything else that identifies someone. It hides any word with an @ in it, and any that's made of the name's parts run together. In a script with no capitals, it also hides a name that's inside a longer word.
-- The wording of the explanations.
-- The downloaded results. report.tests compares them with a plain model, from a pasted sheet through generated moves and reloads.
+- The wording of the explanations, and of the changes after the names were seen, and that no change is listed twice.
+- Which names count as the same, that the form and the results look for them in every row, and which rows a winner's note gives.
+- The downloaded results. report.tests compares them with a plain model, from a pasted sheet through generated moves and reloads. It also checks that while names are hidden, the results stay the same if applicants are renamed to share a name.
 - All that the page draws, and that each control makes the move that it names.
 - Saving, reloading and backups. If two tabs save at the same moment, the later save wins, and the other tab's move is lost. If each has begun its own competition, both are kept, and the one with more marks shows until it's erased. A real one comes before the sample.
 
@@ -130,4 +137,4 @@ It's also proved, in app.stet, that the page calls `desk.erase` only after the r
 
 In site/src, rules/ has the rules, with no vars or views. intake/ reads what's pasted, sample/ makes up the sample, desk.stet has the saved state, and views/ has the screens.
 
-The page uses Stet's look, data_table, tabs, dialog, menus, toasts, shortcuts, uploads and icons. It leaves out extra/undo, because the history of marks is saved with them, so that Undo outlasts a reload. It leaves out tooltips and the shortcuts' help sheet, because the few keys are shown under the marks. It leaves out combobox's MultiSelect for the name's columns, because plain checkboxes keep every heading in sight.
+The page uses Stet's look, data_table, tabs, dialog, menus, toasts, shortcuts, uploads and icons. It leaves out extra/undo, because the history of marks is saved with them, so that Undo outlasts a reload. It leaves out tooltips and the shortcuts' help sheet, because the few keys are shown under the marks. It leaves out combobox's MultiSelect for the name's columns, because plain checkboxes keep every heading in sight. The changes after the names were seen are a plain list and not a data_table, so that no search or page can leave one out of a printout.
