@@ -11,12 +11,27 @@ It has no server, and keeps everything in the browser. It's written in Stet, who
 
 ## Using it
 
-1. **Paste** the answers from a spreadsheet, with a row of headings and a row for each applicant, and tick the columns that hold the applicant's name. Paste a guide whose questions match those headings, as in `Need | 3 | 5 | A specific gap in funding`, which is a weight of 3 and marks from 0 to 5. Or try the sample, where a stand-in can score a round for you.
-2. **Read.** Each round is one question, in its own shuffled order, and those worth the most points come first. Click a mark or press its key. Z undoes.
+1. **Paste** the answers from a spreadsheet, with a row of headings and a row for each applicant, and tick the columns that hold the applicant's name. Paste a guide whose questions match those headings, as in `Need | 3 | 5 | A specific gap in funding`, which is a weight of 3 and marks from 0 to 5. Or try the sample, where a stand-in can score a round or a batch for you.
+2. **Read.** Each round is one question, in its own shuffled order, and those worth the most points come first. Read whole rounds, or the leaders first. Click a mark or press its key. Z undoes.
 3. **Correct** a mark under Marks, where you can search the answers, or under Applicants.
 4. Under **Awards**, settle any tie, reveal the names, and print or download the results. Each early exit is explained there.
 
 The ⋯ menu changes the number of awards, downloads a backup, or erases the competition.
+
+## The order of the reading
+
+The form and Read offer two orders. With **Whole rounds**, which starts chosen, the next answer is from the first round that has any left. **Leaders first** usually saves reading, but you'll know that its early batches come from strong applicants. Given the same marks, both end with the same people safe, tied and out.
+
+Leaders first reads the first round whole, and then batches, each of one question. The batch size is a whole number from 1 to 100, and starts at 20. Any other is refused.
+
+- Those who are in the running and have an unread answer are ranked: the greatest highest total first, then the greatest lowest total, then the smallest applicant number. Each one's next question is their first unread, in the order of the rounds.
+- A batch's question is the next question of whoever ranks first. Its members are the best ranked with that same next question, up to the batch size. They come in shuffled order, and Read says how many are left.
+- The members are fixed when the batch begins. A mark, a correction or a new number of awards adds nobody. A member is skipped while safe or out, and anyone else who's restored waits for a later batch.
+- When no member is left to read, the batch is over, and the next is drawn from the marks as they are then. A member who's restored after that waits like anyone else.
+- You can change the order or the size at any time. That drops the current batch, and leaves the marks, the picks and the showing of names alone. Undo doesn't take it back, and it's never listed as a change after the names were seen. Choosing what's already chosen changes nothing.
+- On Read, a size that you've typed takes effect when you press Enter or its button, or switch the order. Just leaving the field doesn't set it, so the answer can't change under a click on a mark.
+- Undo returns to the batch and the answer that you had before that mark or correction. Going back past a change of order or size, it draws a new batch. Past a change of awards, it does so only if the old batch has nobody left to read.
+- A reload and a backup keep the order, the size, the batch, the answer on screen and what Undo returns to. Competitions and backups from before there was a choice open in whole rounds, at the same answer. The sample starts in whole rounds too, whatever is on the form.
 
 ## Changes after the names were seen
 
