@@ -39,7 +39,7 @@ pub spec fn needs_reading(scores: Scores, cell: Cell) -> Bool {
 }
 
 // The applicants whose answer to this question still has to be read.
-fn waiting(scores: Scores, standings: [Standing], question: Size) -> List<Size> {
+pub fn waiting(scores: Scores, standings: [Standing], question: Size) -> List<Size> {
   require standings.size == scores.marks.size and question < scores.scales.size
   claim every who: Size {
     result.has(who)
