@@ -2,11 +2,13 @@
 // rest of the page can't show a name too early.
 import json { Json }
 import random
+import ./batches { Batch }
 import ./judging { Judging }
 import ./masking
 import ./namesakes
 import ./revisions { Revision }
 import ./rounds
+import ./schedule { Choice, Schedule }
 import ./scores { Cell, Mark, Scale, Scores }
 
 pub data Question is Json { title: Text, guidance: Text }
@@ -33,6 +35,7 @@ pub type Competition {
   seed: u32,
   // The judging as it was at the first reveal, once any move has been made since.
   revealed: Judging? = none,
+  pub readonly schedule: Schedule = Schedule(Choice {}),
 }
   claim @questions.size == @judging.scores.scales.size
   claim @applications.size == @judging.scores.marks.size
@@ -41,6 +44,7 @@ pub type Competition {
   claim if @revealed is some(then) {
     then.stage() == :decided and revisions.can_compare(then.scores, @judging.scores)
   }
+  claim @schedule.fits(@questions.size, @applications.size)
 
 pub Competition is Json
 
@@ -50,7 +54,12 @@ spec fn Competition.first_reveal(self) -> Judging? {
 }
 
 // The applicants are shuffled, so that their numbers say nothing about the order of the sheet.
-pub fn Competition.new(take plan: Plan, seed: u32, is_sample: Bool = false) -> Competition {
+pub fn Competition.new(
+  take plan: Plan,
+  seed: u32,
+  is_sample: Bool = false,
+  choice: Choice = Choice {},
+) -> Competition {
   require 1 <= plan.awards < plan.applications.size
   require plan.questions.size == plan.scales.size and plan.scales.size <= scores.max_questions
   require plan.applications.all(application => application.answers.size == plan.questions.size)
@@ -59,6 +68,7 @@ pub fn Competition.new(take plan: Plan, seed: u32, is_sample: Bool = false) -> C
   // The questions, weights, full marks and number of awards are the plan's.
   claim result.questions == plan.questions and result.judging.scores.scales == plan.scales
   claim result.judging.scores.awards == plan.awards and result.is_sample == is_sample
+  claim result.schedule == Schedule(choice)
 
   // It begins with the names hidden, and nothing marked or picked.
   claim not result.shows_names and result.first_reveal() is none
@@ -70,7 +80,14 @@ pub fn Competition.new(take plan: Plan, seed: u32, is_sample: Bool = false) -> C
   var applications = plan.applications, generator = random.stream(seed, -1)
   generator.shuffle(edit applications)
   unread = Judging(Scores(plan.scales, applications.size, plan.awards))
-  Competition { questions: plan.questions, judging: unread, is_sample, applications, seed }
+  Competition {
+    questions: plan.questions,
+    judging: unread,
+    is_sample,
+    applications,
+    seed,
+    schedule: Schedule(choice),
+  }
 }
 
 // Everything that the reader can do.
@@ -82,6 +99,7 @@ pub type Move =
   | set_awards(Int)
   | show_names
   | hide_names
+  | choose(Choice)
 
 // A move that unsettles the awards hides the names again.
 pub fn Competition.apply(edit self, move: Move) {
@@ -92,22 +110,24 @@ pub fn Competition.apply(edit self, move: Move) {
     else => old @shows_names and @judging.stage() == :decided
   }
 
-  // Each move reaches the judging, apart from showing and hiding names, which leave it alone.
+  // Each move reaches the judging, apart from those on the names and the order, which leave it
+  // alone.
   claim match move {
     :give(cell, mark) => judging.has_given(old @judging, @judging, cell, mark)
     :undo => judging.has_undone(old @judging, @judging)
     :pick(who) => judging.has_picked(old @judging, @judging, who)
     :unpick(who) => judging.has_unpicked(old @judging, @judging, who)
     :set_awards(count) => judging.has_set_awards(old @judging, @judging, count)
-    :show_names | :hide_names => identical(@judging, old @judging)
+    :show_names | :hide_names | :choose(_) => identical(@judging, old @judging)
   }
 
-  // No move changes the applications, the questions or the order of the reading.
+  // No move changes the applications, the questions or the shuffle.
   claim identical(self, Competition {
     ..old self,
     judging: @judging,
     shows_names: @shows_names,
     revealed: @revealed,
+    schedule: @schedule,
   })
 
   // The first reveal fixes what the results are compared with, and no later move alters that.
@@ -120,6 +140,8 @@ pub fn Competition.apply(edit self, move: Move) {
   // showing before there was such a record.
   if @shows_names and @revealed is none { @revealed = @judging }
 
+  if move is :give(_, _) | :set_awards(_) { @schedule.keep(@judging) }
+
   var wants_names = replace(edit @shows_names, false)
   match move {
     :give(cell, mark) => @judging.give(cell, mark)
@@ -129,6 +151,7 @@ pub fn Competition.apply(edit self, move: Move) {
     :set_awards(count) => @judging.set_awards(count)
     :show_names => wants_names = true
     :hide_names => wants_names = false
+    :choose(choice) => @schedule.choose(choice)
   }
 
   @shows_names = wants_names and @judging.stage() == :decided
@@ -137,13 +160,17 @@ pub fn Competition.apply(edit self, move: Move) {
 pub fn Competition.next_answer(self) -> Cell? {
   claim (result is not none) == (@judging.stage() == :reading)
   claim if result is some(cell) { rounds.needs_reading(@judging.scores, cell) }
-  claim if result is some(cell) { rounds.is_current_round(@judging.scores, cell.question) }
+  claim if result is some(cell) and @schedule.choice.order == :whole_rounds {
+    rounds.is_current_round(@judging.scores, cell.question)
+  }
 
   // The reader is never asked for a mark while the names are showing.
   claim if @shows_names { result is none }
 
-  rounds.next_answer(@judging.scores, @seed)
+  @schedule.next_answer(@judging, @seed)
 }
+
+pub fn Competition.batch(self) -> Batch? { @schedule.batch(@judging) }
 
 // What has changed since the names were first seen.
 pub fn Competition.revisions(self) -> List<Revision> {

@@ -3,6 +3,7 @@ import json
 import ../intake/answers
 import ../intake/guide
 import ./competition { Move }
+import ./schedule { Choice }
 import ./scores { Cell }
 
 const names: List<Text> = ["Ada", "Ben", "Cleo", "Dev"]
@@ -82,6 +83,7 @@ fn Model.apply(edit self, move: Move, row_of: [Int]) {
     :set_awards(count) => if 1 <= count <= 3 { @awards = count }
     :show_names => @shows_names = true
     :hide_names => @shows_names = false
+    :choose(_) => {}
   }
 
   if @is_reading() or @awards != awards or rows.map(row => @fate(row)) != fates { @picks.clear() }
@@ -148,6 +150,7 @@ type Step =
   | set_awards(AwardCount)
   | show_names
   | hide_names
+  | choose(Choice)
 
 fn moves(step: Step, competition: Competition) -> List<Move> {
   match step {
@@ -172,6 +175,7 @@ fn moves(step: Step, competition: Competition) -> List<Move> {
     :set_awards(count) => [:set_awards(count)]
     :show_names => [:show_names]
     :hide_names => [:hide_names]
+    :choose(choice) => [:choose(choice)]
   }
 }
 

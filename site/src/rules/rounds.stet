@@ -64,6 +64,11 @@ fn lot(seed: u32, cell: Cell) -> u64 {
   generator.next()
 }
 
+pub fn first_by_lot(applicants: [Size], question: Size, seed: u32) -> Cell? {
+  first = try applicants.min_by(applicant => lot(seed, Cell { applicant, question }))
+  Cell { applicant: first, question }
+}
+
 pub fn next_answer(scores: Scores, seed: u32) -> Cell? {
   claim if result is some(cell) { needs_reading(scores, cell) }
   claim if result is some(cell) { is_current_round(scores, cell.question) }
@@ -80,9 +85,8 @@ pub fn next_answer(scores: Scores, seed: u32) -> Cell? {
       if needs_reading(scores, cell) { questions[round..].has(cell.question) }
     }
 
-    first = waiting(scores, standings, question)
-      .min_by(applicant => lot(seed, Cell { applicant, question }))
-    if first is some(applicant) { return Cell { applicant, question } }
+    first = first_by_lot(waiting(scores, standings, question), question, seed)
+    if first is not none { return first }
   }
 
   // No cell needs reading, so everyone who's still open has been read in full.

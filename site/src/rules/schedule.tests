@@ -1,0 +1,106 @@
+import ./competition { Application, Competition, Person, Plan, Question }
+import ./scores { Mark, Scale }
+
+// The marks of Ada, Ben, Cy, Dev, Eva and Fay, for Need, Plan and Service.
+const six: List<List<Mark>> = [[5, 5, 4], [4, 2, 4], [3, 5, 5], [2, 4, 4], [1, 3, 3], [0, 5, 5]]
+const out_of_five = Scale { weight: 1, full_marks: 5 }
+const in_pairs = Choice { order: :leaders_first, size: 2 }
+
+pub fn unread(
+  scales: [Scale],
+  applicants: Size,
+  awards: Int,
+  choice: Choice,
+  seed: u32,
+) -> Competition {
+  application = Application { person: Person { name: "", row: 2 }, answers: scales.map(_ => "") }
+  questions = scales.map(_ => Question { title: "", guidance: "" })
+  plan = Plan { questions, scales, applications: List.filled(applicants, application), awards }
+  Competition(plan, seed, choice: choice)
+}
+
+// Gives the marks that are asked for, and returns those answers in order.
+fn read(edit competition: Competition, marks: [List<Mark>], at_most: Int = 9999) -> List<Cell> {
+  var asked = List<Cell>()
+  while asked.size < at_most and competition.next_answer() is some(cell) {
+    competition.apply(:give(cell, marks[cell.applicant][cell.question]))
+    asked.push(cell)
+  }
+
+  asked
+}
+
+fn six_after(answers: Int, seed: u32) -> Competition {
+  var competition = unread([out_of_five; 3], 6, 1, in_pairs, seed)
+  _ = read(edit competition, six, at_most: answers)
+  competition
+}
+
+test "Ada wins after 9 or 10 answers with leaders first, and after 13 to 17 in whole rounds" (
+  seed: u32,
+) {
+  var leaders = six_after(0, seed), whole = six_after(0, seed)
+  asked = read(edit leaders, six)
+  expect asked[..9].map(cell => Int(cell.question)) == [0, 0, 0, 0, 0, 0, 1, 1, 2]
+  expect asked[6..].all(cell => cell.applicant <= 1)
+  expect asked.size == if asked[8].applicant == 0 { 9 } else { 10 }
+  whole.apply(:choose(Choice {}))
+  expect 13 <= read(edit whole, six).size <= 17
+  expect leaders.judging.winners() == [0] and whole.judging.winners() == [0]
+}
+
+test "either member of a batch can come first, whether they're level or not" {
+  marks = each(six, six.map(_ => [Mark(3), 3, 3].list()))
+  firsts = List.filled_by(20, seed => {
+    var competition = six_after(0, u32(seed))
+    asked = read(edit competition, marks, at_most: 7)
+    expect competition.batch() == Batch { question: 1, members: [0, 1] }
+    asked[6].applicant
+  })
+
+  expect firsts.has(0) and firsts.has(1)
+}
+
+test "choosing what's chosen changes nothing, and any other choice drops the batch" (seed: u32) {
+  var competition = six_after(7, seed)
+  before = competition
+  competition.apply(:choose(in_pairs))
+  expect competition == before
+  competition.apply(:choose(each(Choice { size: 2 }, Choice { ..in_pairs, size: 3 })))
+  competition.apply(:choose(in_pairs))
+  expect competition.batch() != before.batch() and competition.judging == before.judging
+}
+
+test "Undo doesn't take back a switch, and past one it draws a new batch" (seed: u32) {
+  var competition = six_after(7, seed)
+  competition.apply(:choose(Choice { ..in_pairs, size: 3 }))
+  competition.apply(:undo)
+  expect competition.batch() == Batch { question: 1, members: [0, 1, 2] }
+}
+
+test "a batch that has ended stays over, though a correction restores one of its members" {
+  var competition = six_after(8, 1)
+  adas_service = Cell { applicant: 0, question: 2 }
+  competition.apply(:give(adas_service, 4))
+  expect competition.next_answer() is none
+  competition.apply(:give(adas_service, 0))
+  expect competition.judging.scores.standings()[1] == :open
+  expect competition.batch() == Batch { question: 1, members: [2, 3] }
+}
+
+test "of two hundred, the same twenty make four batches, and the ten with fives win" {
+  marks = List.filled_by(200, who => List.filled(5, Mark(max(5 - who % 20, 3))))
+  fives: List<Size> = List.filled_by(10, at => at * 20)
+  seed: u32 = each(1, 2, 3)
+  var leaders = unread([out_of_five; 5], 200, 10, Choice { order: :leaders_first }, seed)
+  var count = read(edit leaders, marks, at_most: 200).size
+  for question in 1..5 {
+    expect leaders.batch() == Batch { question, members: fives + fives.map(who => Size(who + 1)) }
+    count += read(edit leaders, marks, at_most: 20).size
+  }
+
+  expect 270 <= count <= 280 and leaders.next_answer() is none
+  var whole = unread([out_of_five; 5], 200, 10, Choice {}, seed)
+  expect read(edit whole, marks).size > 600
+  expect leaders.judging.winners() == fives and whole.judging.winners() == fives
+}
