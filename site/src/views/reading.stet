@@ -10,16 +10,20 @@ import ../rules/scores { Cell }
 import ./answer { AnswerText, Guidance, MarkPicker, most_with_keys }
 import ./awards { savings }
 import ./field { Field }
+import ./order { OrderSwitch }
 import ./round_list { RoundList }
 import ./stand_in { StandIn }
 
 pub view Reading(competition: Competition) {
+  choice = competition.schedule.choice
+
   <div class="reading">
     <div class="across"><RoundList competition={competition}/></div>
     <CardFace competition={competition}/>
     <section class="panel side" aria-label="Where everyone stands">
       <Field scores={competition.judging.scores}/>
     </section>
+    <div class="panel across" tabindex="-1"><OrderSwitch key={choice.size} choice={choice}/></div>
   </div>
 }
 
@@ -55,7 +59,12 @@ view Card(competition: Competition, cell: Cell) {
 
   <hgroup id="question" key={cell.question} class="arrives">
     <p class="eyebrow">
-      "Round {round + 1} of {scores.scales.size} · {scale.weight.with_noun("point", "points")} a mark"
+      if competition.batch() is some(batch) {
+        "{batch.left(scores).size} left in this batch"
+      } else {
+        "Round {round + 1} of {scores.scales.size}"
+      }
+      " · {scale.weight.with_noun("point", "points")} a mark"
     </p>
     <h2>{question.title}</h2>
   </hgroup>
