@@ -9,7 +9,7 @@ table label(order: Order) -> Str {
 }
 
 // The children go beside the size.
-view OrderFields(order: Order, edit size: BatchSize?, on.order: Order, children: view()) {
+pub view OrderFields(order: Order, edit size: BatchSize?, on.order: Order, children: view()) {
   <fieldset class="order">
     <legend>"Order of reading"</legend>
     <div class="row">

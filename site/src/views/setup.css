@@ -23,6 +23,7 @@ textarea { field-sizing: fixed; width: 100%; height: 9.5rem; white-space: pre; f
 .namesakes { display: grid; gap: 0.3rem }
 .namesakes ul { margin: 0; padding: 0; list-style: none; font-weight: 600 }
 
+.choice { grid-column: 1 / -1 }
 .last { grid-column: 1 / -1; display: grid; grid-template-columns: 8rem minmax(0, 1fr) auto; gap: 1rem 2rem; align-items: center }
 .last label { align-self: start; gap: 0.6rem }
 .review { display: grid; gap: 0.4rem; overflow-wrap: anywhere }

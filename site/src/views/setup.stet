@@ -7,8 +7,11 @@ import ../desk
 import ../intake/answers { Answers, Matched }
 import ../intake/guide
 import ../intake/ticks { Ticks }
+import ../rules/batches { BatchSize }
 import ../rules/competition { Competition }
 import ../rules/namesakes
+import ../rules/schedule { Choice, Order, usual_size }
+import ./order { OrderFields }
 
 const answers_example = "Name, Need, Plans\nAda Lee, My rent has doubled…, I will study law…\nBen Osei, I support my sister…, I hope to teach…"
 const guide_example = "Question | Weight | Out of | What to look for\nNeed | 3 | 5 | A specific gap in funding\nPlans | 1 | 5 | A definite course"
@@ -41,6 +44,8 @@ var answers_text = ""
 var name_ticks = Ticks([])
 var guide_text = ""
 var awards: Int? = usual_awards
+var reading_order = Order.whole_rounds
+var batch_size: BatchSize? = usual_size
 
 task guard_the_form {
   run while not (@answers_text.is_blank() and @guide_text.is_blank())
@@ -61,8 +66,10 @@ pub view Setup() {
 
   fn start() {
     :ready(matched) = @reviewed else return
-    desk.begin(Competition(matched.plan, desk.new_seed()))
+    choice = Choice { order: @reading_order, size: @batch_size else return }
+    desk.begin(Competition(matched.plan, desk.new_seed(), choice: choice))
     (@answers_text, @name_ticks, @guide_text, @awards) = ("", Ticks([]), "", usual_awards)
+    (@reading_order, @batch_size) = (:whole_rounds, usual_size)
   }
 
   <form class="setup" aria-label="Your applications" on.submit={start()}>
@@ -96,6 +103,13 @@ pub view Setup() {
         </button>
       }
     </PasteBox>
+    <div class="choice panel">
+      <OrderFields
+        order={@reading_order}
+        size={edit @batch_size}
+        on.order={@reading_order = value}
+      />
+    </div>
     <div class="last panel">
       <label>
         <span class="step" data-number="3">"Awards"</span>
@@ -108,7 +122,7 @@ pub view Setup() {
           :ready(matched) => <Summary matched={matched}/>
         }
       </div>
-      <button class="primary" disabled={@reviewed is not :ready(_)}>
+      <button class="primary" disabled={@reviewed is not :ready(_) or @batch_size is none}>
         "Hide the names and start"
       </button>
     </div>

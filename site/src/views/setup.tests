@@ -1,5 +1,5 @@
 import test_tabs { BrowserTab, css, open_tab, wait }
-import ./steps { fill_in, five_applicants }
+import ./steps { fill_in, five_applicants, read }
 
 with test_tabs
 
@@ -35,6 +35,33 @@ test "a mistake says where it is, and stops the start" {
     and tab.is_disabled(start)
   tab.type("Answers", "Name,Need\nAda,Rent, food")
   expect tab.has_text(css(".review"), "In the answers: Row 2 has 3 cells")
+}
+
+test "the form starts at whole rounds and 20, and refuses any size but a whole one from 1 to 100" {
+  tab = fill_in()
+  expect tab.is_checked("Whole rounds") and tab.value("Batch size") == "20"
+  expect tab.has_text(css(".order"), "its early batches come from strong applicants")
+  for size in ["0", "1", "101", "100", "2.5", ""] {
+    tab.type("Batch size", size)
+    is_refused = size is not "1" | "100"
+    expect tab.is_disabled(start) == is_refused
+    expect tab.has_text(css(".order"), "a whole number from 1 to 100") == is_refused
+  }
+}
+
+test "the form's order and size outlast a look at the sample, and are used just once" {
+  tab = fill_in()
+  tab.click("Leaders first")
+  tab.type("Batch size", "2")
+  tab.click("Try 200 sample applications")
+  expect tab.is_checked("Whole rounds")
+  erase(tab)
+  tab.click(start)
+  _ = read(tab, at_most: 5)
+  expect tab.is_checked("Leaders first")
+    and tab.is_visible("2 left in this batch · 2 points a mark")
+  erase(tab)
+  expect tab.is_checked("Whole rounds") and tab.value("Batch size") == "20"
 }
 
 test "a file fills the box, and one that isn't text leaves it alone" {
