@@ -68,10 +68,10 @@ pub fn Competition.new(
   // The questions, weights, full marks and number of awards are the plan's.
   claim result.questions == plan.questions and result.judging.scores.scales == plan.scales
   claim result.judging.scores.awards == plan.awards and result.is_sample == is_sample
-  claim result.schedule == Schedule(choice)
+  claim result.schedule.choice == choice
 
-  // It begins with the names hidden, and nothing marked or picked.
-  claim not result.shows_names and result.first_reveal() is none
+  // It begins with the names hidden, no batch, and nothing marked or picked.
+  claim not result.shows_names and result.first_reveal() is none and result.batch() is none
   claim result.judging.history.is_empty() and result.judging.picks.is_empty()
   claim every row in result.judging.scores.marks {
     every mark in row { mark is none }
@@ -136,6 +136,23 @@ pub fn Competition.apply(edit self, move: Move) {
     none => if @shows_names { @first_reveal() == @judging } else { @first_reveal() is none }
   }
 
+  // Only a choice changes the order or the size, so Undo never takes one back.
+  claim @schedule.choice == if move is :choose(choice) { choice } else { old @schedule.choice }
+  claim has_right_batch(old self, self, move)
+
+  // Undo will come back to the batch in which a mark was given, until the order or the size
+  // changes.
+  claim every at in 0..@judging.history.size {
+    @schedule.kept_at(at)
+      == if @schedule.choice != old @schedule.choice {
+        none
+      } else if at < old @judging.history.size {
+        (old @schedule).kept_at(at)
+      } else {
+        (old self).batch()
+      }
+  }
+
   // Keeping it here, and not at the reveal, also covers a competition that was saved with its names
   // showing before there was such a record.
   if @shows_names and @revealed is none { @revealed = @judging }
@@ -157,11 +174,38 @@ pub fn Competition.apply(edit self, move: Move) {
   @shows_names = wants_names and @judging.stage() == :decided
 }
 
+// A batch stays just as it is while any member is left to read, and then the next is drawn from the
+// marks as they are. Undo goes back to the batch of that mark, and a new choice drops the batch.
+spec fn has_right_batch(before: Competition, after: Competition, move: Move) -> Bool {
+  (scores, choice) = (after.judging.scores, after.schedule.choice)
+  if choice.order == :whole_rounds { return after.batch() is none }
+  carried: Batch? = match move {
+    :undo if not before.judging.history.is_empty() =>
+      before.schedule.kept_at(after.judging.history.size)
+    :choose(_) if choice != before.schedule.choice => none
+    else => before.batch()
+  }
+
+  if carried is some(batch) and not batch.left(scores).is_empty() {
+    after.batch() == batch
+  } else {
+    after.batch() == batches.draw(scores, choice.size)
+  }
+}
+
 pub fn Competition.next_answer(self) -> Cell? {
   claim (result is not none) == (@judging.stage() == :reading)
   claim if result is some(cell) { rounds.needs_reading(@judging.scores, cell) }
   claim if result is some(cell) and @schedule.choice.order == :whole_rounds {
     rounds.is_current_round(@judging.scores, cell.question)
+  }
+
+  // It's a member's answer to the batch's question, and outside a batch it goes by whole rounds.
+  claim if result is some(cell) {
+    match @batch() {
+      some(batch) => cell.question == batch.question and batch.members.has(cell.applicant)
+      none => rounds.is_current_round(@judging.scores, cell.question)
+    }
   }
 
   // The reader is never asked for a mark while the names are showing.

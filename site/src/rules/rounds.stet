@@ -20,7 +20,7 @@ pub fn order(scores: Scores) -> List<Size> {
 }
 
 // Questions that are worth the same go in the guide's order.
-spec fn comes_before(scales: [Scale], first: Size, second: Size) -> Bool {
+pub spec fn comes_before(scales: [Scale], first: Size, second: Size) -> Bool {
   worth = scales.map(scale => scale.weight * scale.full_marks)
   worth[first] > worth[second] or (worth[first] == worth[second] and first < second)
 }
@@ -46,6 +46,7 @@ pub fn waiting(scores: Scores, standings: [Standing], question: Size) -> List<Si
       == (who < standings.size and standings[who] == :open and scores.marks[who][question] is none)
   }
 
+  claim every who: Size { result.count(other => other == who) <= 1 }
   claim result.size == range_list(0, standings.size)
     .count(who => standings[who] == :open and scores.marks[who][question] is none)
 
@@ -65,6 +66,9 @@ fn lot(seed: u32, cell: Cell) -> u64 {
 }
 
 pub fn first_by_lot(applicants: [Size], question: Size, seed: u32) -> Cell? {
+  claim (result is none) == applicants.is_empty()
+  claim if result is some(cell) { cell.question == question and applicants.has(cell.applicant) }
+
   first = try applicants.min_by(applicant => lot(seed, Cell { applicant, question }))
   Cell { applicant: first, question }
 }

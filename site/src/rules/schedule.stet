@@ -34,7 +34,8 @@ pub fn Schedule.fits(self, questions: Size, applicants: Size) -> Bool {
   })
 }
 
-fn Schedule.kept_at(self, entries: Size) -> Batch? {
+// The batch that was last kept while the history had at most this many entries.
+pub fn Schedule.kept_at(self, entries: Size) -> Batch? {
   @stints.last_where(stint => stint.since <= entries)?.batch
 }
 
@@ -50,6 +51,16 @@ pub fn Schedule.batch(self, judging: Judging) -> Batch? {
 
 // Fixes the batch's members, ahead of a change to the marks or the awards.
 pub fn Schedule.keep(edit self, judging: Judging) {
+  claim @choice == old @choice
+  claim every entries: Size {
+    @kept_at(entries)
+      == if entries < judging.history.size {
+        (old self).kept_at(entries)
+      } else {
+        (old self).batch(judging)
+      }
+  }
+
   (since, batch) = (judging.history.size, @batch(judging))
   @stints.retain(stint => stint.since < since)
   if @kept_at(since) != batch { @stints.push(Stint { since, batch }) }

@@ -81,7 +81,7 @@ proof fn open_is_not_behind(field: [Reach], awards: Int, open: Reach, other: Rea
   }
 }
 
-proof fn count_at_most<A: Exact, B: Exact>(
+pub proof fn count_at_most<A: Exact, B: Exact>(
   few: [A],
   f: fn(A) -> Bool,
   many: [B],
