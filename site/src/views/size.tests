@@ -3,6 +3,7 @@ import test_tabs { css, wait }
 import ../intake/answers
 import ../intake/guide as guides
 import ../rules/competition { Competition }
+import ../rules/schedule { Choice }
 import ../rules/scores { Cell }
 import ./steps { download, open_backup, start }
 
@@ -47,4 +48,21 @@ test "two hundred applicants, who share names in pairs, have every mark changed 
   tab.click("See the winners")
   expect tab.count(css(".revised li")) == 200 * 5 + 20 and tab.count(css(".namesake")) == 10
   expect download(tab)[1..].sum(row => row[13].split(';').list().size) == 200 * 5 + 20
+}
+
+test "two hundred who all tie are read in the smallest batches or the largest, and Undo goes back" {
+  set_time_limit(120s)
+  rows = List.filled_by(200, who => "Ada Lee {who},a,b,c,d,e")
+  criteria = guides.read("A | 1 | 5\nB | 1 | 5\nC | 1 | 5\nD | 1 | 5\nE | 1 | 5")
+  sheet = answers.read("Name,A,B,C,D,E\n{rows.join("\n")}")
+  choice = Choice { order: :leaders_first, size: each(1, 100) }
+  var competition = Competition(sheet.match_to(criteria, [0], 10).plan, 1, choice: choice)
+  while competition.next_answer() is some(cell) { competition.apply(:give(cell, 3)) }
+
+  tab = open_backup(json.encode(competition))
+  expect tab.is_visible("Settle the tie")
+  for _ in 0..3 { tab.press("z") }
+  tab.reload()
+  expect tab.is_visible("{min(choice.size, 3)} left in this batch · 1 point a mark")
+  expect tab.texts(css(".rounds small"))[4] == "197 read · 3 left · 0 skipped"
 }
