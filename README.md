@@ -95,8 +95,14 @@ These are proved of the code in site/src/rules and site/src/intake, for any mark
 | The lowest and highest totals are exact whole numbers: the weighted marks so far, with zero or with full marks for each unread answer. Adding them up can't overflow. | scores.stet |
 | An applicant is out exactly when full marks on every unread answer couldn't tie for an award. That goes by the marks as they are now, so a correction restores anyone who has a chance again. The two cutoffs agree with everyone's standing. | scores.stet, standing.stet |
 | However the unread answers would have been marked, whoever is out would have lost outright, and whoever is safe would have won outright. | promises.stet |
-| The next answer is always an unread one from someone who's still in the running, and there is a next answer as long as any of those is left. There's none while the names are showing. | rounds.stet, competition.stet |
-| The rounds go from the question worth the most points to the one worth the fewest, with equals in the guide's order, and the next answer is from the first round that has any left. Each round's counts of read, waiting and skipped answers are exact, for the standings that it's given. | rounds.stet, competition.stet |
+| Any two readings that give the same marks, for the same number of awards, end with the same people safe, tied and out. So the order, the size and switching make no difference to that. | promises.stet |
+| In either order, the next answer is always an unread one from someone who's still in the running, and there is a next answer as long as any of those is left. There's none while the names are showing. | rounds.stet, competition.stet |
+| The rounds go from the question worth the most points to the one worth the fewest, with equals in the guide's order. In whole rounds, and whenever there's no batch, the next answer is from the first round that has any left. Each round's counts of read, waiting and skipped answers are exact, for the standings that it's given. | rounds.stet, competition.stet |
+| A batch is drawn only when the first round has nothing left and a later one has something. It's one question, which is the next of whoever ranks first, and its members are the best ranked with that next question, each once, up to the size. | batches.stet |
+| In a batch, the next answer is a member's answer to its question. Those who are left in it are exactly the members who are in the running with that answer unread, each counted once. | batches.stet, competition.stet |
+| With leaders first, every move but Undo or a switch leaves the batch just as it is while any member is left to read, so it gains nobody. Otherwise the next is drawn from the marks as they are. Whole rounds have no batch. | competition.stet |
+| Only choosing changes the order or the size, so Undo doesn't. A new choice drops the batch, and the same one keeps it. Either leaves the marks, the picks and the showing of names alone. | competition.stet |
+| Each mark's batch is remembered until the order or the size changes. Undo returns to it if any of its members is then left to read, and otherwise draws anew. That it shows the same answer again is only tested. | schedule.stet, competition.stet |
 | Those who are still in the running when the reading ends all have the same total, and there are awards for some of them but not for all. | ties.stet |
 | The winners are those who are safe, and the reader's picks from that tie. There are never more winners than awards, and exactly as many once it's decided. Nobody who's out wins, and no application wins twice. | judging.stet |
 | Any mark from 0 to full marks is taken, and any other changes nothing. Giving, correcting or undoing a mark changes no other mark. | scores.stet, judging.stet |
@@ -109,7 +115,7 @@ These are proved of the code in site/src/rules and site/src/intake, for any mark
 | Once a sheet and a guide have been read, they're accepted exactly when some column is ticked, each question matches just one column, which isn't ticked, and there's at least one award and fewer than there are applicants. | answers.stet |
 | If a sheet is accepted, some column is ticked, and each application's name is exactly the ticked cells of its own row, joined as above. | answers.stet |
 | If a sheet is accepted, each answer on an application is from that same row, and from the column that matches its question, which isn't ticked. | answers.stet |
-| A competition begins with the guide's questions, each with its own weight and full marks, and with the number of awards that was given. Nothing is marked or picked, and the names are hidden. | answers.stet, competition.stet |
+| A competition begins with the guide's questions, each with its own weight and full marks, and with the number of awards, the order and the batch size that were given. Nothing is marked or picked, there's no batch, and the names are hidden. | answers.stet, competition.stet |
 | Ticks stay while the headings are the same, and otherwise start afresh. | ticks.stet |
 | Shuffling keeps each name with its own answers, and the name that's revealed is the one on that application. | competition.stet |
 | The answer that's given to the page is that applicant's answer to that question. While names are hidden, it has been through the blacking out with that applicant's own name, and they go by their number. | competition.stet |
@@ -133,14 +139,15 @@ It's also proved, in app.stet, that the page calls `desk.erase` and `desk.erase_
 
 ## What's checked at run time
 
-- A saved competition or a backup is checked as it's read, against the rules that the proofs rely on: marks on their scales, an answer for each question, picks only from a real tie, names showing only once it's decided, and a first reveal that was decided, on the same scales and with as many applicants. One that breaks any is refused. A mark that was changed by hand to another valid mark isn't noticed, and nor is a first reveal that was taken out by hand.
+- A saved competition or a backup is checked as it's read, against the rules that the proofs rely on: marks on their scales, an answer for each question, picks only from a real tie, names showing only once it's decided, a batch size from 1 to 100, batches of real questions and applicants within that size, and a first reveal that was decided, on the same scales and with as many applicants. One that breaks any is refused. A mark that was changed by hand to another valid mark isn't noticed, and nor is a first reveal that was taken out by hand, or a batch whose members were swapped for others.
 - Indexes and `require` lines that the compiler hasn't proved are checked on each call. If one fails, that event is undone, or that view is left blank.
 
 ## What's only tested
 
 - Reading the pasted sheet and guide, which is tried on generated ones too, which headings count as the same, and drafting a guide.
 - Which column starts ticked, and that the form passes on the ticks that it shows.
-- That the orders of applicants and answers are shuffled, and that every answer which is asked for could alter the awards. That last is tried on small generated competitions.
+- That the orders of applicants and answers are shuffled, in a batch too, and that every answer which is asked for could alter the awards. That last is tried on small generated competitions, in whole rounds.
+- That Undo and a reload bring back the same answer, and that leaders first saves reading, which is tried on two examples. schedule.tests also compares the batches with a plain model, through generated marks, corrections, switches, changes of awards and Undos.
 - Blacking out an applicant's own name, and email addresses, inside their answers. It misses a nickname, a name in lower case that isn't next to another part of it, an initial or a one-character name that stands alone, and anything else that identifies someone. It hides any word with an @ in it, and any that's made of the name's parts run together. In a script with no capitals, it also hides a name that's inside a longer word.
 - The wording of the explanations, and of the changes after the names were seen, and that no change is listed twice.
 - Which names count as the same, that the form and the results look for them in every row, and which rows a winner's note gives.
