@@ -89,7 +89,7 @@ test "a correction brings back Cy alone, and a switch after the reveal changes n
 test "of two who could reach 13, the one who has more already sets the question" {
   tab = after_the_needs(answers: six.replace("Plan A 5", "Plan A 3"))
   expect_batch(tab, "Plan", ["A 3", "B 2"])
-  expect_batch(tab, "Service", ["A 4", "B 4"])
+  expect_services_of_ada_and_ben(tab)
   expect_batch(tab, "Plan", ["C 5", "D 4"])
   expect_batch(tab, "Service", ["C 5"])
   expect winner(tab) == ["Cy", "13 of 15"]
