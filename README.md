@@ -33,6 +33,19 @@ Leaders first reads the first round whole, and then batches, each of one questio
 - Undo returns to the batch and the answer that you had before that mark or correction. Going back past a change of order or size, it draws a new batch. Past a change of awards, it does so only if the old batch has nobody left to read.
 - A reload and a backup keep the order, the size, the batch, the answer on screen and what Undo returns to. Competitions and backups from before there was a choice open in whole rounds, at the same answer. The sample starts in whole rounds too, whatever is on the form.
 
+## Applicants' details
+
+An applicant's details, such as their email, phone and school, are their cells in every column that has a heading, and is neither ticked as the name nor in the guide. The form lists those headings as kept but not scored. Columns with no heading are dropped.
+
+**A reload and a backup keep the details. To leave a column out, delete it before pasting.** A backup file has them even while the names are hidden.
+
+- **Details show only while the names do,** since an email or a school can say who someone is. Until you reveal the names, and whenever they're hidden again, an opened applicant has none, and their cells in the download are blank, as Name and Sheet row are.
+- The download has a column for each, just after "Sheet row", in the sheet's order and under the sheet's heading. Two with the same heading both stay. Every applicant's details are on their row, whether or not they won, and a blank cell stays blank.
+- As with a name, a cell that could run as a formula is downloaded with a ' before it. Others are written as they are, so a spreadsheet may take a phone number that's all digits for a number, and drop its leading 0 or +. Import that column as text.
+- When you open an applicant, their details are above their answers, each with its heading. Blank ones are left out. They're never on a winner's card or a printout, even one of an opened applicant.
+- Details make no difference to what you're asked to mark, or to who wins. So a school that's named in an answer isn't blacked out.
+- The sample has no details, and nor have competitions and backups from before they were kept.
+
 ## Changes after the names were seen
 
 Marks, picks and the number of awards can still be changed after the names are revealed, and the results say so.
