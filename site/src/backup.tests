@@ -59,6 +59,8 @@ test "a backup is refused for each rule that it can break" {
     (`"before":1`, `"before":6`),
     (`"applicant":2`, `"applicant":3`),
     (`["Rent"]`, "[]"),
+    (`["Rent"]`, `["Rent"],"details":["ada@example.org"]`),
+    (`"seed":1`, `"seed":1,"detail_headings":["Email"]`),
     (`{"person":{"name":"Ada","row":2},"answers":["Rent"]},`, ""),
   )
   laptop = open_backup(decided.replace(sound, broken))

@@ -129,8 +129,8 @@ fn Answers.column_for(self, title: Str, ticked: [Size]) -> Size fails Problem {
   }
 }
 
-// A plan, and the headings of the columns that aren't scored, for the reader to check.
-pub data Matched { plan: Plan, names_from: List<Text>, left_out: List<Text> }
+// A plan, and the headings of the name's columns, for the reader to check.
+pub data Matched { plan: Plan, names_from: List<Text> }
 
 // `ticked` has the columns that hold the applicant's name, in any order.
 pub fn Answers.match_to(self, criteria: [Criterion], ticked: [Size], awards: Int) -> Matched
@@ -200,22 +200,23 @@ pub fn Answers.match_to(self, criteria: [Criterion], ticked: [Size], awards: Int
     fail Problem { message: "There's an award for every applicant, so there's nothing to score." }
   }
 
+  kept = @columns_where(heading => not heading.is_empty())
+    .filter(column => not scored.has(column) and not names.has(column))
   plan = Plan {
     questions: criteria.map(it => Question { title: it.title, guidance: it.guidance }),
     scales: criteria.map(it => it.scale),
-    applications: @rows.map(row => application(row, names, scored)),
+    applications: @rows.map(row => application(row, names, scored, kept)),
     awards,
+    detail_headings: kept.map(column => @headings[column]),
   }
 
-  unused = @columns_where(heading => not heading.is_empty())
-    .filter(column => not scored.has(column) and not names.has(column))
-  Matched {
-    plan,
-    names_from: @name_headings(ticked),
-    left_out: unused.map(column => @headings[column]),
-  }
+  Matched { plan, names_from: @name_headings(ticked) }
 }
 
-fn application(row: Row, names: [Size], scored: [Size]) -> Application {
-  Application { person: person_in(row, names), answers: scored.map(column => row.cell(column)) }
+fn application(row: Row, names: [Size], scored: [Size], kept: [Size]) -> Application {
+  Application {
+    person: person_in(row, names),
+    answers: scored.map(column => row.cell(column)),
+    details: kept.map(column => row.cell(column)),
+  }
 }

@@ -9,19 +9,29 @@ fn problem(text: Str, ticked: [Size] = [0], awards: Int = 1) -> Text {
   "none"
 }
 
-test "columns are matched by heading, and the others are left out" {
+test "columns are matched by heading, and the others are kept as details" {
   found = matched(
     "Email,First name,Last name,NEED,Plan\na@b.c,Ada,Lee,Rent,\"Law, then\nwork\"\n,,,,\n,Ben,,,Art",
     ticked: [2, 1],
   )
-  expect found.names_from == ["First name", "Last name"] and found.left_out == ["Email"]
+  expect found.names_from == ["First name", "Last name"] and found.plan.detail_headings == ["Email"]
   expect found.plan.applications == [
     Application {
       person: Person { name: "Ada Lee", row: 2 },
       answers: ["Law, then\nwork", "Rent"],
+      details: ["a@b.c"],
     },
-    Application { person: Person { name: "Ben", row: 4 }, answers: ["Art", ""] },
+    Application { person: Person { name: "Ben", row: 4 }, answers: ["Art", ""], details: [""] },
   ]
+}
+
+test "a column with no heading is dropped, and one that shares a heading is kept" {
+  found = matched(
+    "Phone,Name,,Plan,Name,Need, ,Phone\n1,Ada,x,a,Oak,b,y,2\n3,Ben,x,c,Elm,d,y,",
+    ticked: [1],
+  )
+  expect found.plan.detail_headings == ["Phone", "Name", "Phone"]
+  expect found.plan.applications.map(it => it.details) == [["1", "Oak", "2"], ["3", "Elm", ""]]
 }
 
 test "cells from the clipboard keep their commas and quotes" {

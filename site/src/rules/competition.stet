@@ -1,5 +1,5 @@
-// The applications together with their judging. Names and answers are private to this file, so the
-// rest of the page can't show a name too early.
+// The applications together with their judging. Names, details and answers are private to this
+// file, so the rest of the page can't show who someone is too early.
 import json { Json }
 import random
 import ./batches { Batch }
@@ -16,7 +16,8 @@ pub data Question is Json { title: Text, guidance: Text }
 // `row` is where they were in the pasted sheet, which tells apart two people with the same name.
 pub data Person is Json { name: Text, row: Int }
 
-pub data Application is Json { person: Person, answers: List<Text> }
+// `details` has a cell for each column that's kept but not scored, such as an email address.
+pub data Application is Json { person: Person, answers: List<Text>, details: List<Text> = [] }
 
 // All that's needed to begin.
 pub data Plan {
@@ -24,6 +25,7 @@ pub data Plan {
   scales: List<Scale>,
   applications: List<Application>,
   awards: Int,
+  detail_headings: List<Text> = [],
 }
 
 pub type Competition {
@@ -36,10 +38,12 @@ pub type Competition {
   // The judging as it was at the first reveal, once any move has been made since.
   revealed: Judging? = none,
   pub readonly schedule: Schedule = Schedule(Choice {}),
+  pub readonly detail_headings: List<Text> = [],
 }
   claim @questions.size == @judging.scores.scales.size
   claim @applications.size == @judging.scores.marks.size
   claim every application in @applications { application.answers.size == @questions.size }
+  claim every application in @applications { application.details.size == @detail_headings.size }
   claim not @shows_names or @judging.stage() == :decided
   claim if @revealed is some(then) {
     then.stage() == :decided and revisions.can_compare(then.scores, @judging.scores)
@@ -63,7 +67,9 @@ pub fn Competition.new(
   require 1 <= plan.awards < plan.applications.size
   require plan.questions.size == plan.scales.size and plan.scales.size <= scores.max_questions
   require plan.applications.all(application => application.answers.size == plan.questions.size)
+  require plan.applications.all(it => it.details.size == plan.detail_headings.size)
   claim is_permutation(result.applications, plan.applications)
+  claim result.detail_headings == plan.detail_headings
 
   // The questions, weights, full marks and number of awards are the plan's.
   claim result.questions == plan.questions and result.judging.scores.scales == plan.scales
@@ -87,6 +93,7 @@ pub fn Competition.new(
     applications,
     seed,
     schedule: Schedule(choice),
+    detail_headings: plan.detail_headings,
   }
 }
 
@@ -234,6 +241,18 @@ pub fn Competition.person(self, who: Size) -> Person? {
   claim if result is some(person) { person == @applications[who].person }
 
   if @shows_names { @applications[who].person } else { none }
+}
+
+// A cell for each of `detail_headings`. They can say who someone is, so they're blank while the
+// names are hidden.
+pub fn Competition.details(self, who: Size) -> List<Text> {
+  claim result.size == @detail_headings.size
+  claim if @shows_names { result == @applications[who].details }
+  claim if not @shows_names {
+    every cell in result { cell.is_empty() }
+  }
+
+  if @shows_names { @applications[who].details } else { @detail_headings.map(_ => "") }
 }
 
 // The rows of each name that's shared. Nothing hints at them while the names are hidden.

@@ -1,14 +1,18 @@
 const three_names: List<Text> = ["Ada", "Ben", "Cleo"]
 
 fn for_one_award(names: [Text], seed: u32) -> Competition {
-  applications =
-    names.map(name => Application { person: Person { name, row: 2 }, answers: ["I am {name}."] })
+  applications = names.map(name => Application {
+    person: Person { name, row: 2 },
+    answers: ["I am {name}."],
+    details: ["{name}@example.org"],
+  })
 
   plan = Plan {
     questions: [Question { title: "Who are you?", guidance: "" }],
     scales: [Scale { weight: 1, full_marks: 5 }],
     applications,
     awards: 1,
+    detail_headings: ["Email"],
   }
 
   Competition(plan, seed)
@@ -36,6 +40,16 @@ test "each name stays with its own answer through the shuffle" (seed: u32) {
   names = List.filled_by(3, who => competition.label(who))
   expect names.sorted() == ["Ada", "Ben", "Cleo"]
   for who, name in names { expect competition.answer(answer_of(who)) == "I am {name}." }
+}
+
+test "details stay with their own name through the shuffle, and hide with it" (seed: u32) {
+  var competition = judged([4, 2, 1], seed: seed)
+  for who in 0..3 {
+    expect competition.details(who) == ["{competition.label(who)}@example.org"]
+  }
+
+  competition.apply(each(Move.hide_names, Move.undo, Move.give(answer_of(1), 4)))
+  for who in 0..3 { expect competition.details(who) == [""] }
 }
 
 test "anyone can be the first applicant" {

@@ -242,6 +242,8 @@ view Summary(matched: Matched) {
   </ul>
   <p class="muted">
     "Names come from: {matched.names_from.join(", ")}."
-    if not matched.left_out.is_empty() { " Not scored or kept: {matched.left_out.join(", ")}." }
+    if not plan.detail_headings.is_empty() {
+      " Kept but not scored: {plan.detail_headings.join(", ")}."
+    }
   </p>
 }

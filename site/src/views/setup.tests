@@ -11,7 +11,7 @@ test "the form says how it read the answers and the guide" {
     "5 applicants for 2 awards, scored out of 19.",
     "Plan (0 to 2, times 2)",
     "Need (0 to 5, times 3)",
-    "Names come from: Name. Not scored or kept: Email.",
+    "Names come from: Name. Kept but not scored: Email.",
   ]
   tab.click(start)
   expect not tab.is_visible(start)
