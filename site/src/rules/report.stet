@@ -11,9 +11,9 @@ const byte_order_mark = "\u{feff}"
 pub fn to_csv(competition: Competition) -> Text {
   (scores, winners) = (competition.judging.scores, competition.judging.winners())
   var sheet = csv.Writer.for_people(',')
-  headings: List<Text> = [
-    "Number", "Name", "Sheet row", "Award", "Standing", "Lowest total", "Highest total", "Why",
-  ]
+  headings: List<Text> = ["Number", "Name", "Sheet row"]
+    + competition.detail_headings
+    + ["Award", "Standing", "Lowest total", "Highest total", "Why"]
   titles = competition.questions.map(question => question.title)
   (revised, shared_names) = (competition.revisions(), competition.shared_names())
   sheet.write_row(headings + titles + [revisions.heading])
@@ -24,10 +24,12 @@ pub fn to_csv(competition: Competition) -> Text {
       why.add(" {note}")
     }
 
-    cells: List<Text> = [
+    identity: List<Text> = [
       code(account.who),
       person?.name else "",
       person.map(it => "{it.row}") else "",
+    ]
+    outcome: List<Text> = [
       award(account.status, winners.has(account.who)),
       account.status.label,
       "{account.reach.low}",
@@ -36,7 +38,9 @@ pub fn to_csv(competition: Competition) -> Text {
     ]
     marks = scores.marks[account.who].map(mark => mark.map(it => "{it}") else "unread")
     changed = revisions.for_row(revised, account.who).map(it => it.describe(titles))
-    sheet.write_row(cells + marks + [changed.join("; ")])
+    sheet.write_row(
+      identity + competition.details(account.who) + outcome + marks + [changed.join("; ")]
+    )
   }
 
   "{byte_order_mark}{sheet.take_text()}"

@@ -11,11 +11,14 @@ const titles: List<Text> = ["Plan", "Need"]
 const weights: List<Int> = [1, 3]
 const full_marks: List<Int> = [2, 1]
 
-// The sheet has its columns in a different order from the guide.
+const emails: List<Text> = ["a@example.org", "b@example.org", "", "d@example.org"]
+const schools: List<Text> = ["Lincoln High", "", "Oak Academy", "Elm School"]
+
+// The sheet has its columns in a different order from the guide, with details among them.
 fn pasted(seed: u32) -> Competition {
-  var text = "Need,Name,Plan"
+  var text = "Need,Name,School,Plan,,Email"
   for row, name in names {
-    text.add("\nNeed {row} of {name},{name},Plan {row} of {name}")
+    text.add("\nNeed {row} of {name},{name},{schools[row]},Plan {row} of {name},late,{emails[row]}")
   }
 
   Competition(
@@ -120,7 +123,7 @@ fn Model.changed(self, row: Int) -> Text {
 
 // A row of the results, less the applicant's number and the reason.
 fn Model.result(self, row: Int) -> Text {
-  person = if @shows_names { "{names[row]},{row + 2}" } else { "," }
+  person = if @shows_names { "{names[row]},{row + 2},{schools[row]},{emails[row]}" } else { ",,," }
   outcome = match @fate(row) {
     :wins => "yes,Safe"
     :loses => "no,Out"
@@ -182,7 +185,7 @@ fn moves(step: Step, competition: Competition) -> List<Move> {
 fn expect_same(competition: Competition, model: Model, row_of: [Int]) {
   lines = csv.rows(to_csv(competition), ',')[1..].sorted_by(line => line[0][..])
   expect lines.map(line => line[0]) == ["No. 001", "No. 002", "No. 003", "No. 004"]
-  expect lines.map(line => (line[1..7] + line[8..]).join(","))
+  expect lines.map(line => (line[1..9] + line[10..]).join(","))
     == row_of.map(row => model.result(row))
   for applicant, row in row_of {
     name: Text = if model.shows_names { names[row] } else { "[hidden]" }
@@ -228,6 +231,34 @@ test "while names are hidden, the results are the same whatever the names are" (
 
     expect (to_csv(renamed) != to_csv(competition)) == competition.shows_names
   }
+}
+
+test "while names are hidden, the results are the same whatever the details are" (
+  steps: [Step; 20],
+  seed: u32,
+) {
+  var competition = pasted(seed)
+  var moved = json.decode<Competition>(json.encode(competition).replace("Oak", "Ash"))
+  for step in steps {
+    for move in moves(step, competition) {
+      competition.apply(move)
+      moved.apply(move)
+    }
+
+    expect (to_csv(moved) != to_csv(competition)) == competition.shows_names
+  }
+}
+
+test "a detail can't become a formula in the results, and nor can its heading" {
+  formula = each("=1+1", "+1+1", "-1+1", "@SUM(A1)", "+1-555-0101")
+  sheet = answers.read("Name,Need,{formula}\nAda,Rent,{formula}\nBen,Fees,{formula}")
+  var competition = Competition(sheet.match_to(guide.read("Need | 1 | 1"), [0], 1).plan, 1)
+  for applicant in 0..2 {
+    competition.apply(:give(Cell { applicant, question: 0 }, applicant))
+  }
+
+  competition.apply(:show_names)
+  expect csv.rows(to_csv(competition), ',').map(line => line[3]) == List.filled(3, "'{formula}")
 }
 
 test "a name can't become a formula in the results, and Excel is told that they're UTF-8" {

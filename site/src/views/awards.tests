@@ -138,14 +138,14 @@ test "early exits with the same figures are all listed, under one reason" {
 
 test "the results download with every mark, and with names only once they're revealed" {
   tab = at_a_tie()
-  expect download(tab)[1..].map(row => row[1..4].join(","))
-    == [",,yes", ",,undecided", ",,undecided", ",,no", ",,no"]
+  expect download(tab)[1..].map(row => row[1..5].join(","))
+    == [",,,yes", ",,,undecided", ",,,undecided", ",,,no", ",,,no"]
   tab.click("Pick {tab.texts(css(".contender h3"))[0]}")
   tab.click("Reveal the names")
   rows = download(tab)
-  expect rows.map(row => row[3]) == ["Award", "yes", "yes", "no", "no", "no"]
-  expect rows[1][1..7].join(",") == "Ada Lee,2,yes,Safe,15,19"
-  expect rows[0][8..].join(",") == "Plan,Need,Changed after the names were seen"
-  expect rows[1][8..].join(",") == "unread,5,"
-  expect rows[3][7] == "Tied at the cutoff with 13 points, and wasn't picked by the reader."
+  expect rows.map(row => row[4]) == ["Award", "yes", "yes", "no", "no", "no"]
+  expect rows[1][1..8].join(",") == "Ada Lee,2,ada@example.org,yes,Safe,15,19"
+  expect rows[0][9..].join(",") == "Plan,Need,Changed after the names were seen"
+  expect rows[1][9..].join(",") == "unread,5,"
+  expect rows[3][8] == "Tied at the cutoff with 13 points, and wasn't picked by the reader."
 }

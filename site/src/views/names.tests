@@ -41,7 +41,9 @@ fn judge(tab: BrowserTab) {
 // Each applicant's name, whether they won, and their total.
 fn download(tab: BrowserTab) -> List<Text> {
   tab.click("Download the results")
-  csv.rows(tab.downloads()[0].text(), ',')[1..].map(row => "{row[1]}, {row[3]}, {row[5]}")
+  rows = csv.rows(tab.downloads()[0].text(), ',')
+  award = rows[0].find("Award") else panic("the download says who won")
+  rows[1..].map(row => "{row[1]}, {row[award]}, {row[award + 2]}")
 }
 
 fn ticked(tab: BrowserTab) -> List<Text> {

@@ -1,0 +1,121 @@
+// From the pasted sheet to the download: whose details are where, and when they show.
+import test_tabs { BrowserTab, css, open_tab, role }
+import ./steps { download, fill_in, open_backup, read }
+
+with test_tabs
+
+// Each answer ends with the mark that it deserves.
+const with_details = """
+  Email,Name,Need,School
+  ada@example.org,Ada Lee,My rent doubled. 5,Lincoln High
+  ben@example.org,Ben Osei,I pay my own fees. 4,Oak Academy
+  ,Cy Park,I need books. 1,"Hill School, North"
+  """
+
+fn form(answers: Str = with_details, guide: Str = "Need | 3 | 5") -> BrowserTab {
+  fill_in(answers: answers, guide: guide, awards: 1)
+}
+
+fn summary(tab: BrowserTab) -> List<Text> { tab.texts(css(".review p.muted")) }
+
+fn judge_and_reveal(tab: BrowserTab) {
+  tab.click("Hide the names and start")
+  _ = read(tab)
+  tab.click(role(:tab, "Awards"))
+  tab.click("Reveal the names")
+}
+
+// The download's columns from Name to Award, with bars between them.
+fn letters(tab: BrowserTab) -> List<Text> {
+  rows = download(tab)
+  award = rows[0].find("Award") else panic("the download says who won")
+  rows.map(row => row[1..award + 1].join("|"))
+}
+
+fn headings(tab: BrowserTab) -> Text { download(tab)[0].join(", ") }
+
+const plain_headings = "Number, Name, Sheet row, Award, Standing, Lowest total, Highest total, Why, Need, Changed after the names were seen"
+
+test "the form lists the kept columns, and the download has them after the sheet row" {
+  tab = form()
+  expect summary(tab) == ["Names come from: Name. Kept but not scored: Email, School."]
+  judge_and_reveal(tab)
+  expect headings(tab)
+    == "Number, Name, Sheet row, Email, School, Award, Standing, Lowest total, Highest total, Why, Need, Changed after the names were seen"
+  expect letters(tab)[1..] == [
+    "Ada Lee|2|ada@example.org|Lincoln High|yes",
+    "Ben Osei|3|ben@example.org|Oak Academy|no",
+    "Cy Park|4||Hill School, North|no",
+  ]
+}
+
+test "a column that's in the guide is a question, and not a detail" {
+  tab = form(
+    answers: with_details
+      .replace("High", "High 1")
+      .replace("Academy", "Academy 1")
+      .replace("North", "North 1"),
+    guide: "Need | 3 | 5\nSchool | 1 | 5",
+  )
+  expect summary(tab) == ["Names come from: Name. Kept but not scored: Email."]
+  judge_and_reveal(tab)
+  expect headings(tab)
+    == "Number, Name, Sheet row, Email, Award, Standing, Lowest total, Highest total, Why, Need, School, Changed after the names were seen"
+}
+
+test "two applicants with the same name each have their own row's details" {
+  tab = form(
+    answers: with_details
+      .replace("Ben Osei", "Ada Lee")
+      .replace("doubled. 5", "doubled. 4")
+      .replace("fees. 4", "fees. 5")
+  )
+  judge_and_reveal(tab)
+  expect letters(tab)[1..3]
+    == ["Ada Lee|3|ben@example.org|Oak Academy|yes", "Ada Lee|2|ada@example.org|Lincoln High|no"]
+}
+
+test "two columns with one heading both stay, one with none doesn't, and a formula can't run" {
+  tab = form(
+    answers: "Name,Need,,Phone,Phone\nAda Lee,Rent 5,late,555 0101,=1+1\nBen Osei,Fees 4,,,555 0102"
+  )
+  expect summary(tab) == ["Names come from: Name. Kept but not scored: Phone, Phone."]
+  judge_and_reveal(tab)
+  expect letters(tab) == [
+    "Name|Sheet row|Phone|Phone|Award",
+    "Ada Lee|2|555 0101|'=1+1|yes",
+    "Ben Osei|3||555 0102|no",
+  ]
+  expect not download(tab).any(row => row.has("late"))
+}
+
+test "with no other columns, the form says nothing of them, and the download gains none" {
+  tab = form(answers: "Name,Need\nAda Lee,Rent 5\nBen Osei,Fees 4\nCy Park,Books 1")
+  expect summary(tab) == ["Names come from: Name."]
+  judge_and_reveal(tab)
+  expect headings(tab) == plain_headings
+}
+
+// This was begun with the Email and School columns, before the page kept them.
+const older_backup =
+  `{"questions":[{"title":"Need","guidance":""}],"shows_names":true,"is_sample":false,`
+    + `"judging":{"scores":{"scales":[{"weight":3,"full_marks":5}],"awards":1,"marks":[[4],[1],[5]]},`
+    + `"history":[],"picks":[]},"applications":[`
+    + `{"person":{"name":"Ben Osei","row":3},"answers":["I pay my own fees."]},`
+    + `{"person":{"name":"Cy Park","row":4},"answers":["I need books."]},`
+    + `{"person":{"name":"Ada Lee","row":2},"answers":["My rent doubled."]}],"seed":1,`
+    + `"schedule":{"choice":{"order":"whole_rounds","size":20},"stints":[]}}`
+
+test "an older backup has no details" {
+  laptop = open_backup(older_backup)
+  laptop.click("See the winners")
+  expect headings(laptop) == plain_headings
+  expect letters(laptop)[1..] == ["Ada Lee|2|yes", "Ben Osei|3|no", "Cy Park|4|no"]
+}
+
+test "the sample has no details" {
+  tab = open_tab("/")
+  tab.click("Try 200 sample applications")
+  tab.click(role(:tab, "Awards"))
+  expect letters(tab)[0] == "Name|Sheet row|Award"
+}
