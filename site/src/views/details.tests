@@ -1,6 +1,6 @@
 // From the pasted sheet to the download: whose details are where, and when they show.
-import test_tabs { BrowserTab, css, open_tab, role }
-import ./steps { download, fill_in, open_backup, read }
+import test_tabs { BrowserTab, css, open_tab, role, wait }
+import ./steps { backup_of, correct, download, fill_in, open_backup, open_row, read }
 
 with test_tabs
 
@@ -32,6 +32,18 @@ fn letters(tab: BrowserTab) -> List<Text> {
   rows.map(row => row[1..award + 1].join("|"))
 }
 
+// Each heading and detail of the applicant who's open, who is then closed.
+fn opened(tab: BrowserTab) -> List<Text> {
+  found = tab.texts(css(".dossier dt, .dossier dd"))
+  tab.click("Close")
+  found
+}
+
+fn winners_details(tab: BrowserTab) -> List<Text> {
+  tab.click(css(".winner"))
+  opened(tab)
+}
+
 fn headings(tab: BrowserTab) -> Text { download(tab)[0].join(", ") }
 
 const plain_headings = "Number, Name, Sheet row, Award, Standing, Lowest total, Highest total, Why, Need, Changed after the names were seen"
@@ -47,6 +59,97 @@ test "the form lists the kept columns, and the download has them after the sheet
     "Ben Osei|3|ben@example.org|Oak Academy|no",
     "Cy Park|4||Hill School, North|no",
   ]
+}
+
+test "an opened applicant has their details, as does the download, after a reload or a backup" {
+  tab = form()
+  judge_and_reveal(tab)
+  before = download(tab)
+  var seen = tab
+  match each("at once", "reload", "backup") {
+    "reload" => {
+      wait(1s)
+      tab.reload()
+    }
+    "backup" => seen = open_backup(backup_of(tab))
+    else => {}
+  }
+
+  seen.click(role(:tab, "Awards"))
+  expect download(seen) == before
+  expect winners_details(seen) == ["Email", "ada@example.org", "School", "Lincoln High"]
+  expect open_row(seen, 2) == "Cy Park"
+  expect opened(seen) == ["School", "Hill School, North"]
+}
+
+fn expect_no_details(tab: BrowserTab) {
+  for row in 0..3 {
+    _ = open_row(tab, row)
+    expect opened(tab) == []
+  }
+
+  for screen in ["Read", "Applicants", "Marks", "Awards"] {
+    tab.click(role(:tab, screen))
+    expect not ["example.org", "Lincoln", "Oak", "Hill"].any(word => tab.screen().contains(word))
+  }
+
+  rows = download(tab)
+  expect rows.map(row => row[3..5].join("|")) == ["Email|School", "|", "|", "|"]
+}
+
+test "no detail shows until the names do, or once they're hidden again" {
+  tab = form()
+  tab.click("Hide the names and start")
+  expect_no_details(tab)
+  tab.click(role(:tab, "Read"))
+  _ = read(tab)
+  expect_no_details(tab)
+  tab.click("Reveal the names")
+  expect winners_details(tab).has("ada@example.org")
+  if each(true, false) { tab.click("Hide the names") } else { correct(tab, "fees", 5) }
+  expect_no_details(tab)
+}
+
+test "a correction that makes a tie hides the details of the applicant who's open" {
+  tab = form()
+  judge_and_reveal(tab)
+  tab.click(css(".winner"))
+  expect tab.is_visible("ada@example.org")
+  tab.click("Give 4")
+  expect opened(tab) == []
+}
+
+test "details aren't on a winner's card, or on any printout" {
+  set_time_limit(120s)
+  tab = form()
+  judge_and_reveal(tab)
+  expect tab.texts(css(".winner strong, .winner span, .winner small"))
+    == ["Ada Lee", "15 of 15", "Row 2 of the sheet"]
+  tab.set_printing(true)
+  expect not tab.screen().contains("ada@example.org")
+  tab.set_printing(false)
+  tab.click(css(".winner"))
+  expect tab.screen().contains("ada@example.org")
+  tab.set_printing(true)
+  expect tab.is_visible("My rent doubled. 5") and not tab.screen().contains("ada@example.org")
+}
+
+test "details are above the answers, and long ones wrap, on a phone too" {
+  set_time_limit(120s)
+  tab = form(
+    answers: with_details
+      .replace("ada@", "{"ada".repeat(60)}@")
+      .replace("Email", "Email".repeat(20))
+  )
+  judge_and_reveal(tab)
+  width = each(1280, 360)
+  tab.resize(width, 800)
+  tab.click(css(".winner"))
+  wait(1s)
+  (details, answers) = (tab.bounding_box(css(".details")), tab.bounding_box(css(".part")))
+  expect details.y + details.height <= answers.y and details.x + details.width <= F64(width)
+  expect not tab.overflows_horizontally(css(".dossier"))
+    and not tab.overflows_horizontally(css(".details"))
 }
 
 test "a column that's in the guide is a question, and not a detail" {
@@ -73,6 +176,7 @@ test "two applicants with the same name each have their own row's details" {
   judge_and_reveal(tab)
   expect letters(tab)[1..3]
     == ["Ada Lee|3|ben@example.org|Oak Academy|yes", "Ada Lee|2|ada@example.org|Lincoln High|no"]
+  expect winners_details(tab) == ["Email", "ben@example.org", "School", "Oak Academy"]
 }
 
 test "two columns with one heading both stay, one with none doesn't, and a formula can't run" {
@@ -87,6 +191,7 @@ test "two columns with one heading both stay, one with none doesn't, and a formu
     "Ben Osei|3||555 0102|no",
   ]
   expect not download(tab).any(row => row.has("late"))
+  expect winners_details(tab) == ["Phone", "555 0101", "Phone", "=1+1"]
 }
 
 test "with no other columns, the form says nothing of them, and the download gains none" {
@@ -111,6 +216,7 @@ test "an older backup has no details" {
   laptop.click("See the winners")
   expect headings(laptop) == plain_headings
   expect letters(laptop)[1..] == ["Ada Lee|2|yes", "Ben Osei|3|no", "Cy Park|4|no"]
+  expect winners_details(laptop) == []
 }
 
 test "the sample has no details" {

@@ -1,4 +1,4 @@
-// One applicant's answers and marks, where any mark can be corrected.
+// One applicant's details, answers and marks, where any mark can be corrected.
 import icons { Icon }
 import widgets/dialog
 import ../desk
@@ -28,6 +28,7 @@ pub view Dossier(competition: Competition, who: Size) {
       </div>
       <p class="muted">{account.reason(scores.awards)}</p>
     </header>
+    <Details headings={competition.detail_headings} cells={competition.details(who)}/>
     for question in rounds.order(scores) key question {
       <Part
         competition={competition}
@@ -36,6 +37,16 @@ pub view Dossier(competition: Competition, who: Size) {
       />
     }
   </dialog.Dialog>
+}
+
+view Details(headings: [Text], cells: [Text]) {
+  if cells.all(cell => cell.is_empty()) { return }
+  <dl class="details">
+    for at, cell in cells if not cell.is_empty() key at {
+      <dt dir="auto">{headings[at]}</dt>
+      <dd dir="auto">{cell}</dd>
+    }
+  </dl>
 }
 
 // An answer that's still waiting isn't shown, so that it's first seen in its own round.
