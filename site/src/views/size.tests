@@ -3,7 +3,7 @@ import test_tabs { css, wait }
 import ../intake/answers
 import ../intake/guide as guides
 import ../rules/competition { Competition }
-import ../rules/schedule { Choice }
+import ../rules/schedule { Choice, Order }
 import ../rules/scores { Cell }
 import ./steps { download, open_backup, start }
 
@@ -65,4 +65,43 @@ test "two hundred who all tie are read in the smallest batches or the largest, a
   tab.reload()
   expect tab.is_visible("{min(choice.size, 3)} left in this batch · 1 point a mark")
   expect tab.texts(css(".rounds small"))[4] == "197 read · 3 left · 0 skipped"
+}
+
+// Row N's email is pN@example.org, and each answer is the mark that it deserves. The marks repeat
+// every 29 rows, which leaves a tie.
+fn two_hundred(has_emails: Bool, choice: Choice) -> Competition {
+  var sheet = "{if has_emails { "Email," } else { "" }}Name,A,B,C,D,E"
+  for row in 2..202 {
+    marks = [1, 5, 7, 11, 13].map(step => "{row * step % 29 % 6}")
+    sheet.add("\n{if has_emails { "p{row}@example.org," } else { "" }}Ada Lee,{marks.join(",")}")
+  }
+
+  criteria = guides.read("A | 5 | 5\nB | 4 | 5\nC | 3 | 5\nD | 2 | 5\nE | 1 | 5")
+  name_column: Size = if has_emails { 1 } else { 0 }
+  Competition(answers.read(sheet).match_to(criteria, [name_column], 10).plan, 1, choice: choice)
+}
+
+test "two hundred are read just as they'd be without emails, and each has their own row's" {
+  set_time_limit(120s)
+  choice = Choice { order: each(Order.all) }
+  var competition = two_hundred(true, choice), without = two_hundred(false, choice)
+  while competition.next_answer() is some(cell) {
+    expect without.next_answer() == cell and without.answer(cell) == competition.answer(cell)
+    mark = competition.answer(cell).to_int() else panic("each answer is a mark")
+    competition.apply(:give(cell, mark))
+    without.apply(:give(cell, mark))
+  }
+
+  expect without.judging == competition.judging
+  tab = open_backup(json.encode(competition))
+  tab.click("Settle the tie")
+  while not tab.is_visible("Reveal the names") {
+    tab.click("Pick {tab.texts(css(".contender:not(.picked) h3"))[0]}")
+  }
+
+  tab.click("Reveal the names")
+  rows = download(tab)[1..]
+  expect rows.count(row => row[4] == "yes") == 10
+  expect rows.map(row => "{row[2]} {row[3]}").sorted()
+    == List.filled_by(200, at => "{at + 2} p{at + 2}@example.org").sorted()
 }
