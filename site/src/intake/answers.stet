@@ -72,6 +72,22 @@ fn Answers.name_columns(self, ticked: [Size]) -> List<Size> {
   found
 }
 
+fn Answers.is_other(self, column: Size, names: [Size], scored: [Size]) -> Bool {
+  not @headings[column].is_empty() and not names.has(column) and not scored.has(column)
+}
+
+// The columns that have a heading, and are neither the name's nor scored, in the sheet's order.
+fn Answers.other_columns(self, names: [Size], scored: [Size]) -> List<Size> {
+  claim result == range_list(0, @headings.size).filter(column => @is_other(column, names, scored))
+
+  var found = List<Size>()
+  for column in 0..@headings.size {
+    if @is_other(column, names, scored) { found.push(column) }
+  }
+
+  found
+}
+
 fn Answers.name_headings(self, ticked: [Size]) -> List<Text> {
   @name_columns(ticked).map(column => @headings[column])
 }
@@ -108,6 +124,13 @@ spec fn Answers.can_score(self, title: Str, ticked: [Size]) -> Bool {
   @headed(title) is [column] and not ticked.has(column)
 }
 
+// A detail's column has a heading, and is neither ticked nor in the guide.
+spec fn Answers.is_detail(self, column: Int, criteria: [Criterion], ticked: [Size]) -> Bool {
+  not @headings[column].is_empty() and not ticked.has(column) and every criterion in criteria {
+    not sheet.is_same_heading(@headings[column], criterion.title)
+  }
+}
+
 fn Answers.column_for(self, title: Str, ticked: [Size]) -> Size fails Problem {
   claim if succeeds { result < @headings.size and not ticked.has(result) }
   claim if succeeds { @headed(title) == [result] }
@@ -127,6 +150,12 @@ fn Answers.column_for(self, title: Str, ticked: [Size]) -> Size fails Problem {
     }
     else => fail Problem { message: "The answers have more than one column headed “{title}”." }
   }
+}
+
+fn Answers.scored_columns(self, criteria: [Criterion], ticked: [Size]) -> List<Size> fails Problem {
+  claim succeeds == every criterion in criteria { @can_score(criterion.title, ticked) }
+
+  criteria.map(criterion => @column_for(criterion.title, ticked))
 }
 
 // A plan, and the headings of the name's columns, for the reader to check.
@@ -189,9 +218,21 @@ pub fn Answers.match_to(self, criteria: [Criterion], ticked: [Size], awards: Int
     }
   }
 
+  // The details are exactly the other headed cells of that same row, each under its own heading.
+  spec others = range_list(0, @headings.size).filter(column => @is_detail(column, criteria, ticked))
+  claim if succeeds {
+    result.plan.detail_headings == others.map(column => @headings[column])
+  }
+
+  claim if succeeds {
+    every at, row in @rows {
+      result.plan.applications[at].details == others.map(column => row.cell(column))
+    }
+  }
+
   names = @name_columns(ticked)
   if names.is_empty() { fail Problem { message: nothing_ticked } }
-  scored = criteria.map(criterion => @column_for(criterion.title, ticked))
+  scored = @scored_columns(criteria, ticked)
   if awards < 1 {
     fail Problem { message: "There has to be at least one award." }
   }
@@ -200,8 +241,12 @@ pub fn Answers.match_to(self, criteria: [Criterion], ticked: [Size], awards: Int
     fail Problem { message: "There's an award for every applicant, so there's nothing to score." }
   }
 
-  kept = @columns_where(heading => not heading.is_empty())
-    .filter(column => not scored.has(column) and not names.has(column))
+  kept = @other_columns(names, scored)
+  prove every column in 0..@headings.size {
+    @is_other(column, names, scored) == @is_detail(column, criteria, ticked)
+  }
+
+  prove kept == others
   plan = Plan {
     questions: criteria.map(it => Question { title: it.title, guidance: it.guidance }),
     scales: criteria.map(it => it.scale),
@@ -214,6 +259,10 @@ pub fn Answers.match_to(self, criteria: [Criterion], ticked: [Size], awards: Int
 }
 
 fn application(row: Row, names: [Size], scored: [Size], kept: [Size]) -> Application {
+  claim result.person.name
+    == names.map(column => row.cell(column)).filter(cell => not cell.is_empty()).join(" ")
+  claim result.details == kept.map(column => row.cell(column))
+
   Application {
     person: person_in(row, names),
     answers: scored.map(column => row.cell(column)),

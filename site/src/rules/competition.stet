@@ -285,3 +285,85 @@ pub fn Competition.label(self, who: Size) -> Text {
   person = @person(who) else return code(who)
   if person.name.is_empty() { "No name (row {person.row})" } else { person.name }
 }
+
+spec fn are_alike(one: [Application], other: [Application]) -> Bool {
+  one.size == other.size and every who, it in one {
+    it.person == other[who].person and it.answers == other[who].answers
+  }
+}
+
+spec fn differ_only_in_details(one: Competition, other: Competition) -> Bool {
+  one.questions == other.questions
+    and identical(one.judging, other.judging)
+    and identical(one.schedule, other.schedule)
+    and one.seed == other.seed
+    and one.shows_names == other.shows_names
+    and are_alike(one.applications, other.applications)
+}
+
+// Whatever the details are, the reader is asked for the same answer, in the same words, and the
+// same people win.
+pub proof fn details_make_no_difference(one: Competition, other: Competition) {
+  require differ_only_in_details(one, other)
+  claim one.next_answer() == other.next_answer()
+  claim if one.next_answer() is some(cell) { one.answer(cell) == other.answer(cell) }
+  claim one.judging.winners() == other.judging.winners()
+}
+
+// This is only for the claim below. To a proof, it's none if the move doesn't return.
+fn after_move(before: Competition, move: Move) -> Competition? {
+  var competition = before
+  competition.apply(move)
+  competition
+}
+
+// That stays so, whatever the reader does.
+pub proof fn no_move_depends_on_details(one: Competition, other: Competition, move: Move) {
+  require differ_only_in_details(one, other)
+  claim if after_move(one, move) is some(a) and after_move(other, move) is some(b) {
+    differ_only_in_details(a, b)
+  }
+}
+
+spec fn can_begin(plan: Plan) -> Bool {
+  1 <= plan.awards < plan.applications.size
+    and plan.questions.size == plan.scales.size <= scores.max_questions
+    and every it in plan.applications {
+      it.answers.size == plan.questions.size and it.details.size == plan.detail_headings.size
+    }
+}
+
+// It's so from the start, since the shuffle takes no notice of them.
+pub proof fn no_start_depends_on_details(one: Plan, other: Plan, seed: u32, choice: Choice) {
+  require can_begin(one) and can_begin(other)
+  require one.questions == other.questions and one.scales == other.scales
+  require one.awards == other.awards and are_alike(one.applications, other.applications)
+  claim if Competition(one, seed, choice: choice) returns a
+      and Competition(other, seed, choice: choice) returns b {
+    differ_only_in_details(a, b)
+  }
+
+  prove every picks: List<Int> {
+    are_alike(
+      random.apply_swaps(one.applications, picks),
+      random.apply_swaps(other.applications, picks),
+    )
+  } by {
+    swaps_keep_alike(one.applications, other.applications, picks)
+  }
+}
+
+proof fn swaps_keep_alike(one: [Application], other: [Application], picks: [Int]) {
+  decreases picks.size
+  require are_alike(one, other)
+  claim are_alike(random.apply_swaps(one, picks), random.apply_swaps(other, picks))
+
+  at = picks.size
+  if 0 < at < one.size and 0 <= picks[at - 1] <= at {
+    swaps_keep_alike(
+      one.swapped(at, picks[at - 1]),
+      other.swapped(at, picks[at - 1]),
+      picks[..at - 1],
+    )
+  }
+}
