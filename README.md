@@ -14,7 +14,7 @@ It has no server, and keeps everything in the browser. It's written in Stet, who
 1. **Paste** the answers from a spreadsheet, with a row of headings and a row for each applicant, and tick the columns that hold the applicant's name. Paste a guide whose questions match those headings, as in `Need | 3 | 5 | A specific gap in funding`, which is a weight of 3 and marks from 0 to 5. Or try the sample, where a stand-in can score a round or a batch for you.
 2. **Read.** Each round is one question, in its own shuffled order, and those worth the most points come first. Read whole rounds, or the leaders first. Click a mark or press its key. Z undoes.
 3. **Correct** a mark under Marks, where you can search the answers, or under Applicants.
-4. Under **Awards**, settle any tie, reveal the names, and print or download the results. Each early exit is explained there.
+4. Under **Awards**, settle any tie, reveal the names, and print or download the results. Each early exit is explained there. Once the names are showing, the download has everyone's email and other details, and so does an opened applicant.
 
 The ⋯ menu changes the number of awards, downloads a backup, or erases the competition.
 
@@ -128,11 +128,14 @@ These are proved of the code in site/src/rules and site/src/intake, for any mark
 | Once a sheet and a guide have been read, they're accepted exactly when some column is ticked, each question matches just one column, which isn't ticked, and there's at least one award and fewer than there are applicants. | answers.stet |
 | If a sheet is accepted, some column is ticked, and each application's name is exactly the ticked cells of its own row, joined as above. | answers.stet |
 | If a sheet is accepted, each answer on an application is from that same row, and from the column that matches its question, which isn't ticked. | answers.stet |
+| If a sheet is accepted, an application's details are exactly its own row's cells in the columns that have a heading, and are neither ticked nor in the guide. They're in the sheet's order, each under its own heading. | answers.stet |
 | A competition begins with the guide's questions, each with its own weight and full marks, and with the number of awards, the order and the batch size that were given. Nothing is marked or picked, there's no batch, and the names are hidden. | answers.stet, competition.stet |
 | Ticks stay while the headings are the same, and otherwise start afresh. | ticks.stet |
-| Shuffling keeps each name with its own answers, and the name that's revealed is the one on that application. | competition.stet |
+| Shuffling keeps each name with its own answers and details, and the details under the same headings. The name that's revealed is the one on that application. | competition.stet |
+| While the names are showing, the details that are given to the page are those on that application. Otherwise they're all blank. | competition.stet |
+| Two competitions that differ only in their details, and are shuffled by the same seed, begin alike and stay alike through the same moves. They ask for the same answers, in the same words, and have the same winners. | competition.stet |
 | The answer that's given to the page is that applicant's answer to that question. While names are hidden, it has been through the blacking out with that applicant's own name, and they go by their number. | competition.stet |
-| The name on an application is given to the rest of the page only while the awards are decided and the reader has asked for names. A backup file always has the names in it. | competition.stet |
+| The name on an application is given to the rest of the page only while the awards are decided and the reader has asked for names. A backup file always has the names and details in it. | competition.stet |
 | A new competition has nothing to be compared with. The first reveal fixes the marks, awards and winners that it's compared with, and no later move alters them. For one that was saved with its names showing and no such record, they're those that it's opened with. | competition.stet |
 | Before the first reveal, the list of changes is empty. After it, the list has exactly the marks and the number of awards that differ, each with its true values then and now. It has exactly the gains and losses too while the awards are decided, and none otherwise. | revisions.stet, competition.stet |
 | The changes that are chosen for an applicant's row are exactly their own, and the number of awards if that has changed and they gained or lost one. | revisions.stet |
@@ -152,7 +155,7 @@ It's also proved, in app.stet, that the page calls `desk.erase` and `desk.erase_
 
 ## What's checked at run time
 
-- A saved competition or a backup is checked as it's read, against the rules that the proofs rely on: marks on their scales, an answer for each question, picks only from a real tie, names showing only once it's decided, a batch size from 1 to 100, batches of real questions and applicants within that size, and a first reveal that was decided, on the same scales and with as many applicants. One that breaks any is refused. A mark that was changed by hand to another valid mark isn't noticed, and nor is a first reveal that was taken out by hand, or a batch whose members were swapped for others.
+- A saved competition or a backup is checked as it's read, against the rules that the proofs rely on: marks on their scales, an answer for each question, a detail for each kept heading, picks only from a real tie, names showing only once it's decided, a batch size from 1 to 100, batches of real questions and applicants within that size, and a first reveal that was decided, on the same scales and with as many applicants. One that breaks any is refused. A mark that was changed by hand to another valid mark isn't noticed, and nor is an edited detail, a first reveal that was taken out by hand, or a batch whose members were swapped for others.
 - Indexes and `require` lines that the compiler hasn't proved are checked on each call. If one fails, that event is undone, or that view is left blank.
 
 ## What's only tested
@@ -164,7 +167,8 @@ It's also proved, in app.stet, that the page calls `desk.erase` and `desk.erase_
 - Blacking out an applicant's own name, and email addresses, inside their answers. It misses a nickname, a name in lower case that isn't next to another part of it, an initial or a one-character name that stands alone, and anything else that identifies someone. It hides any word with an @ in it, and any that's made of the name's parts run together. In a script with no capitals, it also hides a name that's inside a longer word.
 - The wording of the explanations, and of the changes after the names were seen, and that no change is listed twice.
 - Which names count as the same, that the form and the results look for them in every row, and which rows a winner's note gives.
-- The downloaded results. report.tests compares them with a plain model, from a pasted sheet through generated moves and reloads. It also checks that while names are hidden, the results stay the same if applicants are renamed to share a name.
+- The downloaded results. report.tests compares them with a plain model, from a pasted sheet through generated moves and reloads. It also checks that while names are hidden, the results stay the same if applicants are renamed to share a name, or a detail is changed.
+- That each applicant's details are put on their row of the download and above their answers, under the right headings, that none can run as a formula, and that none is printed.
 - All that the page draws, and that each control makes the move that it names.
 - Saving, reloading and backups. If two tabs save at the same moment, the later save wins, and the other tab's move is lost. If each has begun its own competition, both are kept, and the one with more marks shows until it's erased. A real one comes before the sample.
 
