@@ -101,57 +101,89 @@ As soon as the answers can be read, their headings are listed beside them, for y
 
 ## The rules, and what's proved
 
-These are proved of the code in site/src/rules and site/src/intake, for any marks, weights and number of applicants.
+These are proved for any marks, weights and number of applicants, of the code in site/src/rules and site/src/intake. The proofs don't cover reading the pasted text, blacking out names, saving, or what's drawn and downloaded: see "Where the proofs stop", below.
+
+An applicant is **safe** if they're certain of an award, **out** if they're certain to miss one, and otherwise **in the running**. That's their *standing*. The awards are **decided** once the reading is over and any tie is settled.
+
+### Who wins
 
 | Rule | Where |
 |-|-|
-| The lowest and highest totals are exact whole numbers: the weighted marks so far, with zero or with full marks for each unread answer. Adding them up can't overflow. | scores.stet |
-| An applicant is out exactly when full marks on every unread answer couldn't tie for an award. That goes by the marks as they are now, so a correction restores anyone who has a chance again. The two cutoffs agree with everyone's standing. | scores.stet, standing.stet |
+| An applicant's lowest total counts each unread answer as zero, and their highest counts it as full marks. Both are exact whole numbers, and can't overflow. | scores.stet |
+| An applicant is out exactly when full marks on every unread answer couldn't tie for an award. That goes by the marks as they are now, so a correction restores anyone who has a chance again. | scores.stet, standing.stet |
+| The totals given as "Safe with more than" and "Out if they can't reach" agree with everyone's standing. | scores.stet |
 | However the unread answers would have been marked, whoever is out would have lost outright, and whoever is safe would have won outright. | promises.stet |
-| Any two readings that give the same marks, for the same number of awards, end with the same people safe, tied and out. So the order, the size and switching make no difference to that. | promises.stet |
-| In either order, the next answer is always an unread one from someone who's still in the running, and there is a next answer as long as any of those is left. There's none while the names are showing. | rounds.stet, competition.stet |
-| The rounds go from the question worth the most points to the one worth the fewest, with equals in the guide's order. In whole rounds, and whenever there's no batch, the next answer is from the first round that has any left. Each round's counts of read, waiting and skipped answers are exact, for the standings that it's given. | rounds.stet, competition.stet |
-| A batch is drawn only when the first round has nothing left and a later one has something. It's one question, which is the next of whoever ranks first, and its members are the best ranked with that next question, each once, up to the size. | batches.stet |
-| In a batch, the next answer is a member's answer to its question. Those who are left in it are exactly the members who are in the running with that answer unread, each counted once. | batches.stet, competition.stet |
-| With leaders first, every move but Undo or a switch leaves the batch just as it is while any member is left to read, so it gains nobody. Otherwise the next is drawn from the marks as they are. Whole rounds have no batch. | competition.stet |
-| Only choosing changes the order or the size, so Undo doesn't. A new choice drops the batch, and the same one keeps it. Either leaves the marks, the picks and the showing of names alone. | competition.stet |
-| Each mark's batch is remembered until the order or the size changes. Undo returns to it if any of its members is then left to read, and otherwise draws anew. That it shows the same answer again is only tested. | schedule.stet, competition.stet |
+| Given the same marks and number of awards, the reading ends with the same people safe, tied and out, whatever the order or the batch size, and however often you switch. | promises.stet |
 | Those who are still in the running when the reading ends all have the same total, and there are awards for some of them but not for all. | ties.stet |
-| The winners are those who are safe, and the reader's picks from that tie. There are never more winners than awards, and exactly as many once it's decided. Nobody who's out wins, and no application wins twice. | judging.stet |
-| Any mark from 0 to full marks is taken, and any other changes nothing. Giving, correcting or undoing a mark changes no other mark. | scores.stet, judging.stet |
-| Each change of a mark records what it replaced, and Undo puts the marks and their history back as they were before the latest. | judging.stet |
-| Picks outlast a change of a mark exactly when no standing changes and nothing is left to read. A new number of awards clears them and keeps the marks. The same number, or a refused one, changes nothing. | judging.stet |
-| Each move that's made on a competition does just the above, and showing or hiding names leaves the marks and picks alone. No move changes the applications, the questions or their weights. | competition.stet |
-| Each applicant has just one account of where they stand. It has their true status and range, how many of their answers are unread, how many others already beat their highest total, and how many others could reach their lowest. | accounts.stet |
-| The early exits are exactly those who are safe or out with an answer unread, and each is grouped under their own reason. | accounts.stet |
-| Once a sheet has been split into rows, every row under the headings is kept as it is. The sheet is refused there only if it has no such row, or one of another length. | answers.stet |
-| Once a sheet and a guide have been read, they're accepted exactly when some column is ticked, each question matches just one column, which isn't ticked, and there's at least one award and fewer than there are applicants. | answers.stet |
-| If a sheet is accepted, some column is ticked, and each application's name is exactly the ticked cells of its own row, joined as above. | answers.stet |
-| If a sheet is accepted, each answer on an application is from that same row, and from the column that matches its question, which isn't ticked. | answers.stet |
-| If a sheet is accepted, an application's details are exactly its own row's cells in the columns that have a heading, and are neither ticked nor in the guide. They're in the sheet's order, each under its own heading. | answers.stet |
-| A competition begins with the guide's questions, each with its own weight and full marks, and with the number of awards, the order and the batch size that were given. Nothing is marked or picked, there's no batch, and the names are hidden. | answers.stet, competition.stet |
-| Ticks stay while the headings are the same, and otherwise start afresh. | ticks.stet |
-| Shuffling keeps each name with its own answers and details, and the details under the same headings. The name that's revealed is the one on that application. | competition.stet |
-| While the names are showing, the details that are given to the page are those on that application. Otherwise they're all blank. | competition.stet |
-| Two competitions that differ only in their details, and are shuffled by the same seed, begin alike and stay alike through the same moves. They ask for the same answers, in the same words, and have the same winners. | competition.stet |
-| The answer that's given to the page is that applicant's answer to that question. While names are hidden, it has been through the blacking out with that applicant's own name, and they go by their number. | competition.stet |
-| The name on an application is given to the rest of the page only while the awards are decided and the reader has asked for names. A backup file always has the names and details in it. | competition.stet |
-| A new competition has nothing to be compared with. The first reveal fixes the marks, awards and winners that it's compared with, and no later move alters them. For one that was saved with its names showing and no such record, they're those that it's opened with. | competition.stet |
-| Before the first reveal, the list of changes is empty. After it, the list has exactly the marks and the number of awards that differ, each with its true values then and now. It has exactly the gains and losses too while the awards are decided, and none otherwise. | revisions.stet, competition.stet |
-| The changes that are chosen for an applicant's row are exactly their own, and the number of awards if that has changed and they gained or lost one. | revisions.stet |
-| Any two rows with the same name are in a group together, and each group has several rows, all with one name that isn't blank. Which names count as the same is only tested. | namesakes.stet |
-| A competition gives the page no group of shared names while the names are hidden. | competition.stet |
-| The check that's made before an Undo says yes exactly when that Undo would clear picks. That the page then asks is only tested. | judging.stet |
+| The winners are those who are safe, and your picks from that tie. There are never more winners than awards, and exactly as many once it's decided. Nobody who's out wins, and no application wins twice. | judging.stet |
+| Each applicant has one explanation, and its figures are right: their standing, their totals, their unread answers, how many others already beat their highest total, and how many could reach their lowest. | accounts.stet |
+| The early exits are exactly those who are safe or out with an answer unread, and each is listed under their own reason. | accounts.stet |
 
-It's also proved, in app.stet, that the page calls `desk.erase` and `desk.erase_unreadable` only after the reader has confirmed. That rests on Stet's experimental model of a page.
+### What you're asked to read
+
+| Rule | Where |
+|-|-|
+| You're asked only for an unread answer from someone in the running, and you're asked as long as any is left. You're never asked while the names are showing. | rounds.stet, competition.stet |
+| The rounds go from the question worth the most points to the one worth the fewest, with equals in the guide's order. Outside a batch, the next answer is from the first round that has any left. | rounds.stet, competition.stet |
+| Each round's counts of read, left and skipped answers are exact. | rounds.stet |
+| There are batches only with leaders first, and one is drawn only when the first round has nothing left. Its question and its members follow the ranking under "The order of the reading". | batches.stet, competition.stet |
+| In a batch, you're asked only for its members' answers to its question, and the count of those left is exact. | batches.stet, competition.stet |
+| A batch keeps the same members while any is left to read, unless you undo, or change the order or the size. The next is drawn from the marks as they are then. | competition.stet |
+| Only your choice changes the order or the size, so Undo doesn't. A new choice drops the batch, and the same one keeps it. Neither changes the marks, the picks or whether names are showing. | competition.stet |
+| Undo returns to the batch in which that mark was given. It draws a new one if the old has nobody left to read, or if you've since changed the order or the size. That you see the same answer again is only tested. | schedule.stet, competition.stet |
+
+### Marks, picks and Undo
+
+| Rule | Where |
+|-|-|
+| A mark has to be from 0 to full marks, and any other changes nothing. Giving or correcting one sets that answer's mark and no other. | scores.stet, judging.stet, competition.stet |
+| Undo takes back the latest mark or correction, and changes no other mark. | judging.stet, competition.stet |
+| When a mark changes, your picks stay if nobody's standing changes and nothing is left to read. Otherwise they're cleared. | judging.stet, competition.stet |
+| A new number of awards clears the picks and keeps the marks. The same number, or a refused one, changes neither. | judging.stet, competition.stet |
+| The check before an Undo is always right about whether it would clear picks. That the page then asks is only tested. | judging.stet |
+| Showing or hiding the names leaves the marks and picks alone. Nothing that you do in a competition changes its applications, questions or weights. | competition.stet |
+
+### From the sheet to the applicants
+
+| Rule | Where |
+|-|-|
+| Every row under the headings becomes an applicant. A sheet is refused if it has no such row, or has one with too many cells or too few. | answers.stet |
+| A sheet and a guide are accepted exactly when some column is ticked as the name, each question matches just one column, which isn't ticked, and there's at least one award and fewer than there are applicants. | answers.stet |
+| An applicant's name is exactly the ticked cells of their own row. Each of their answers is from that row too, and from the column that matches its question. | answers.stet |
+| An applicant's details are exactly their own row's cells in the other columns that have a heading. They're in the sheet's order, each under its own heading. | answers.stet |
+| Ticks stay while the headings are the same, and otherwise start afresh. | ticks.stet |
+| A competition begins with the questions, weights, full marks, number of awards, order and batch size that were given. Nothing is marked or picked, and the names are hidden. | answers.stet, competition.stet |
+| Shuffling loses nobody, and keeps each name with its own answers and details. | competition.stet |
+
+### Names and details
+
+| Rule | Where |
+|-|-|
+| Names show only while the awards are decided and you've asked for them. Otherwise applicants go by their numbers, their details are blank, and no shared name is pointed out. | competition.stet |
+| The name and details that are revealed for an applicant are their own. | competition.stet |
+| The answer that you mark is that applicant's answer to that question. While names are hidden, it first goes through the blacking out, with their own name. **That the name is then gone isn't proved, and isn't always so.** | competition.stet |
+| Details make no difference to which answers you're asked to mark, to their words, or to who wins. | competition.stet |
+| Rows that have the same name are grouped together, and never with another name or a blank one. Which names count as the same, and that every row is looked at, are only tested. | namesakes.stet |
+
+### What changed after the reveal
+
+| Rule | Where |
+|-|-|
+| The first reveal fixes the marks, number of awards and winners that the results are compared with, and nothing that you then do in that competition alters them. One that was saved with its names showing and no such record is compared with how it was when it was opened. | competition.stet |
+| No change is listed before the first reveal. After it, the list has exactly the marks and the number of awards that differ, with their values then and now. While the awards are decided, and only then, it also has exactly who gained or lost one. | revisions.stet, competition.stet |
+| The changes for an applicant's row are exactly their own, with any change in the number of awards if they gained or lost one. | revisions.stet |
+
+### Erasing
+
+The page erases a competition, or unreadable work, only after you've said yes to a question. That's proved in app.stet, of `desk.erase` and `desk.erase_unreadable`, and rests on Stet's experimental model of a page. That the right work goes is only tested. No proof says that other code can't remove it, but package.stet lets no file except desk.stet use the browser's storage.
 
 ### Where the proofs stop
 
-- **They begin after the text has been split** into cells and the guide's numbers have been read. They take `is_same_heading`'s word for whether a heading matches a question.
-- **They end at the values that the views are given.** No proof says what's drawn or downloaded, or that a view passes the right values to a rule.
-- They say that an answer goes through the blacking out, and not what that finds. They give the figures in an explanation, and not its sentence.
-- They don't say that `desk.erase` and `desk.erase_unreadable` are the only code that can remove saved work, or that they remove the right work. But package.stet lets no file except desk.stet use the browser's storage.
-- They cover calls that return. Only adding up a total is claimed never to panic.
+- **Reading the pasted text is only tested.** That includes splitting it into rows and cells, dropping blank rows, numbering the sheet's rows, reading the guide's numbers, and telling whether a heading matches a question. So check the form's summary.
+- **Blacking out is only tested,** and an answer can still give its writer away. "What's only tested" lists what it's known to miss, and REVIEWS.md has more.
+- **What's drawn, printed and downloaded is only tested.** The proofs cover the values that the screens are given. They don't cover the sentences around them, or that a screen or a button uses the right rule with the right values. Nor does every press reach the rules: Read ignores a mark that comes within 0.4 seconds of the last, in case a key has bounced.
+- **Saving, reloading and backups are only tested.** The rule on hiding names doesn't cover them: a backup file always has the names and details in it.
+- The proofs don't rule out a step that stops with an error, except in adding up a total.
 
 ## What's checked at run time
 
