@@ -59,3 +59,47 @@ All of it was on the built site in Chromium, but for the generated sheets, which
 - Keys in menus, dialogs and fields, held keys, and typed marks that are off the scale.
 - Two tabs, a frozen tab, Back, a reload straight after a mark, failing saves, damaged backups, erasing and restoring, formulas in details, the print styles and a phone's width.
 - 200 applicants with five 600-word essays, 2,000 with five of 300 words, and 10,000 with short answers. A mark took a third of a second at most. The slowest steps took about 5 seconds, for 2,000: opening the file, and opening or correcting under Marks.
+
+## 2027-01-08, of 64aefc3
+
+A second review of the same code, which looked where the first didn't. It found one more way in which a name shows during the blind reading. The two bugs above are still open. I saw no wrong total, standing or winner.
+
+### Bug
+
+**3. A name shows if it comes straight after an emoji such as ❤️, ➡️ or ✔️.**
+
+Paste this with the guide `Need | 3 | 5` and one award, start, and read the answers. Each of those three emoji has its usual second character, U+FE0F, which can't be seen.
+
+    Name,Need
+    Ada Lee,Thank you for reading ❤️Ada
+    Ben Osei,Find me at ➡️BenOsei or ✔️Ben ✔️Osei
+    Cy Park,Thank you for reading 💙Cy
+    Eva Roth,チームリーダーEva Rothです
+
+- Right answer: every name is blacked out. SPEC.md has the names hidden. These are spelled and capitalized as in the sheet, and none is a nickname, in lower case or a lone initial, which README.md says are missed.
+- What it did: Cy's name is blacked out, but Ada's and Ben's answers are shown exactly as they were written, on Read, under Marks and in a tie. "Eva" shows too, after a Japanese word that ends in ー. So does "Ada" in `وAda Lee`, after the Arabic for "and".
+
+### For the owner to decide
+
+I saw each of these. They're numbered on from the first review's.
+
+8. **Should other forms of a name be hidden, or listed in README.md as missed?** For Ольга Петрова, "от Ольги Петровой" shows in full, as Russian grammar changes the endings. So do the given names 민수 for 김민수 and 小明 for 王小明, and "the Lees" and `adaleeart.com` for Ada Lee.
+9. **Should ordinary words that are also part of a name be blacked out?** The holes spoil the answer for the reader, and hint at the name. María de la Cruz loses every "de la" of a Spanish essay. For علي (Ali), the word for education, التعليم, loses its middle. Both follow README.md's rules.
+10. **Should Enter on a name's checkbox start the competition?** With `First,Last,Need`, a guide, and First ticked, I tabbed to Last and pressed Enter. That started the reading without ticking it, and I was shown "I am [hidden] Lee". The only way back is to erase it and paste everything again.
+11. **Should a row with no name and no answers be an applicant?** A column that's filled down, such as one of checkboxes, makes such rows. Two applicants and three rows with only `FALSE` were "5 applicants", with no warning. With three awards, the empty rows tied for the last.
+12. **Should the keys that scroll an essay still work the last control that was clicked?** After I clicked Undo and gave a mark by its key, Space took that mark back. After I clicked "Leaders first" and gave a mark, the Down arrow switched to whole rounds, which drops any batch.
+13. **Should opening a file ask before it replaces what's in the box?** Opening the answers' file in the guide's box by mistake replaced a typed guide, and Ctrl+Z didn't bring it back.
+
+### What I tried
+
+All of it was on the built site in Chromium. `stet test --js` also passes, for the tests that it can run.
+
+- About 60 more pairs of a name and an answer, with emoji, invisible characters, inflections and mixed scripts. Turkish, Greek, Polish, Vietnamese and German names were hidden across capitals and accents.
+- A paste that has a picture beside its text, as a spreadsheet's can. The same file opened twice, 28 odd guides, and 16 odd numbers of awards and batch sizes. Control characters, broken Unicode and HTML in cells, through a reload, a backup and the download.
+- Killing the browser just after a mark, which kept it. Serving over plain HTTP, with two tabs, and clearing the site's data while it's open.
+- The sample's stand-in, left running in a frozen tab or behind Back while another tab began a real competition. It never marked the real one. An erase can lose to the stand-in's save in another tab, as README.md says of any move.
+- Keys as French, German and Russian keyboards send them, the number pad, and Ctrl, Alt and Shift. On a Russian layout, the Z key doesn't undo.
+- Searching long answers and filtering by oddly written questions under Marks, and notices over an open applicant.
+- Printing to PDF, in dark mode and with essays that cross pages. In the sample's tie, one heading after a page break touches the line above it.
+- The shuffle, over 15 competitions. The order of reading didn't follow the applicants' numbers.
+- 200 applicants with five long essays in English, Russian and Chinese, 200 with 40 questions, and 50 with 300. No step took 2 seconds. Typing the guide beside the largest sheets lags, by up to half a second a key.
