@@ -112,3 +112,13 @@ test "a question is read or refused alike, whether or not it's on top" {
   below = summary("Plan | 1 | 5\n{row}")
   expect on_top.filter(it => it.contains("×")) == below.filter(it => it.contains("×")).reversed()
 }
+
+test "a guide in percent is refused if its full marks differ, and the message says what to do" {
+  text = each(
+    "Need | 60% | 5\nPlan | 40% | 10",
+    "Question | Weight (%) | Out of\nNeed | 60 | 5\nPlan | 40 | 10",
+  )
+  expect summary(text) == [
+    "The weights are in percent, but “Need” is out of 5 and “Plan” is out of 10. An answer earns its mark times its weight, so “Plan” would count for more than its percent. Use the same full marks throughout, or plain multipliers with no %.",
+  ]
+}

@@ -37,6 +37,26 @@ test "a mistake says where it is, and stops the start" {
   expect tab.has_text(css(".review"), "In the answers: Row 2 has 3 cells")
 }
 
+const need_and_plan = "Name,Need,Plan\nAda Lee,Rent 5,Law 0\nBen Osei,Fees 0,Art 5"
+
+test "a guide in percent can't start with different full marks, though plain weights can" {
+  tab = fill_in(answers: need_and_plan, guide: "Need | 60% | 5\nPlan | 40% | 10", awards: 1)
+  expect tab.is_disabled(start) and tab.has_text(css(".review"), "the same full marks throughout")
+  tab.type("Scoring guide", "Question | Weight (%) | Out of\nNeed | 60 | 5\nPlan | 40 | 10")
+  expect tab.is_disabled(start) and tab.has_text(css(".review"), "or plain multipliers")
+  tab.type("Scoring guide", "Need | 60 | 5\nPlan | 40 | 10")
+  expect tab.is_enabled(start) and tab.is_visible("2 applicants for 1 award, scored out of 700.")
+}
+
+test "full marks for a 60% question beat full marks for a 40% one" {
+  tab = fill_in(answers: need_and_plan, guide: "Need | 60% | 5\nPlan | 40% | 5", awards: 1)
+  expect tab.is_visible("2 applicants for 1 award, scored out of 500.")
+  tab.click(start)
+  expect read(tab).sorted() == ["Fees 0", "Rent 5"]
+  for control in ["See the winners", "Reveal the names"] { tab.click(control) }
+  expect tab.texts(css(".winner strong, .points")) == ["Ada Lee", "300–500 of 500"]
+}
+
 test "the form starts at whole rounds and 20, and refuses any size but a whole one from 1 to 100" {
   tab = fill_in()
   expect tab.is_checked("Whole rounds") and tab.value("Batch size") == "20"
