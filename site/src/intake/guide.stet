@@ -5,7 +5,22 @@ import ./sheet { Problem, Row }
 pub data Criterion { title: Text, scale: Scale, guidance: Text }
 
 pub fn read(text: Str) -> List<Criterion> fails Problem {
-  var rows = sheet.rows(text)
+  from_rows(sheet.rows(text), sheet.separator(text) == ',')
+}
+
+fn from_rows(rows: [Row], is_split_at_commas: Bool) -> List<Criterion> fails Problem {
+  // If a weight or the weights' heading has a %, each question's share of the total is in
+  // proportion to its percent.
+  spec column = if meaning(rows[0].cell(2)) == :weight { 2 } else { 1 }
+  claim if succeeds and any row in rows { row.cell(column).has('%') } {
+    every one in result {
+      every other in result {
+        one.scale.most_points() * other.scale.weight == other.scale.most_points() * one.scale.weight
+      }
+    }
+  }
+
+  var questions: List<Row> = rows
   var is_weight_first = true
   if rows.first() is some(first) and has_words_for_numbers(first) {
     is_weight_first = match (meaning(first.cell(1)), meaning(first.cell(2))) {
@@ -16,15 +31,15 @@ pub fn read(text: Str) -> List<Criterion> fails Problem {
       }
     }
 
-    _ = rows.remove(0)
+    _ = questions.remove(0)
   }
 
-  if not (1 <= rows.size <= scores.max_questions) {
+  if not (1 <= questions.size <= scores.max_questions) {
     fail Problem { message: "The guide needs from 1 to {scores.max_questions} questions." }
   }
 
   var criteria = List<Criterion>()
-  for edit row in rows {
+  for edit row in questions {
     if row.cells.size < 3 or row.cell(0).is_empty() {
       fail Problem {
         message: "Row {row.number} needs a question, a weight and its full marks, as in “Need | 3 | 5”.",
@@ -36,7 +51,7 @@ pub fn read(text: Str) -> List<Criterion> fails Problem {
     }
 
     if not is_weight_first { row.cells.swap(1, 2) }
-    criteria.push(read_criterion(row, sheet.separator(text) == ','))
+    criteria.push(read_criterion(row, is_split_at_commas))
   }
 
   criteria

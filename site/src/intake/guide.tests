@@ -122,3 +122,39 @@ test "a guide in percent is refused if its full marks differ, and the message sa
     "The weights are in percent, but “Need” is out of 5 and “Plan” is out of 10. An answer earns its mark times its weight, so “Plan” would count for more than its percent. Use the same full marks throughout, or plain multipliers with no %.",
   ]
 }
+
+// Where a guide can have a percent sign, and whether that puts its weights in percent.
+table Sign       | weight_heading: Str | marks_heading: Str | is_in_percent: Bool {
+  first_weight   | "Weight"            | "Out of"           | true
+  last_weight    | "Weight"            | "Out of"           | true
+  in_brackets    | "Weight (in %)"     | "Out of"           | true
+  before_heading | "% weighting"       | "Out of"           | true
+  wide           | "Weight (％)"       | "Out of"           | true
+  over_the_marks | "Weight"            | "Max (%)"          | false
+  only_in_words  | "Weight"            | "Out of"           | false
+}
+
+test "a guide is refused just when it's in percent and its full marks differ" (
+  weights: [Weight; 3],
+) {
+  (sign, is_weight_first) = (each(Sign.all), each(true, false))
+  full_marks = each([5, 5, 5], [10, 5, 5], [5, 4, 5], [5, 5, 100])
+  var grid: List<List<Text>> = [["Question %", sign.weight_heading, sign.marks_heading]]
+  for at, weight in weights {
+    has_sign = (sign, at) is (:first_weight, 0) | (:last_weight, 2)
+    written = if has_sign { "{weight} %" } else { "{weight}" }
+    grid.push(["Top {at}%", written, "{full_marks[at]}", "Gives 100%"])
+  }
+
+  if not is_weight_first {
+    for edit cells in grid { cells.swap(1, 2) }
+  }
+
+  found = summary(grid.map(cells => cells.join(" | ")).join("\n"))
+  if sign.is_in_percent and full_marks != [5, 5, 5] {
+    expect found[0].starts_with("The weights are in percent")
+  } else {
+    expect found
+      == List.filled_by(3, at => "Top {at}%: {weights[at]} × {full_marks[at]} [Gives 100%]")
+  }
+}
