@@ -93,6 +93,7 @@ As soon as the answers can be read, their headings are listed beside them, for y
 ## Where the brief was silent
 
 - An answer earns its mark times its weight. So of two questions with the same weight, one that's marked out of 10 counts for twice as much as one that's out of 5.
+- A guide is in percent if any weight, or the weights' heading, has a %. It's refused unless all its questions have the same full marks, since the percents wouldn't be their shares of the total. They needn't add up to 100. The word "percent" doesn't count as a %. A competition or a backup that was begun with such a guide keeps its totals.
 - Reading stops for certain winners too. Their totals may be ranges, so the winners aren't ranked. Any skipped answer can be read and marked anyway.
 - An explanation uses the marks as they are now, and not as they were when the applicant left.
 - A blank answer is shown for marking like any other.
@@ -151,6 +152,7 @@ An applicant is **safe** if they're certain of an award, **out** if they're cert
 | A sheet and a guide are accepted exactly when some column is ticked as the name, each question matches just one column, which isn't ticked, and there's at least one award and fewer than there are applicants. | answers.stet |
 | An applicant's name is exactly the ticked cells of their own row. Each of their answers is from that row too, and from the column that matches its question. | answers.stet |
 | An applicant's details are exactly their own row's cells in the other columns that have a heading. They're in the sheet's order, each under its own heading. | answers.stet |
+| If a guide in percent is accepted, each question's share of the total is in proportion to its weight. That the weight is the number which was typed, that the weights' heading is recognized, and that other guides aren't refused, are only tested. | guide.stet |
 | Ticks stay while the headings are the same, and otherwise start afresh. | ticks.stet |
 | A competition begins with the questions, weights, full marks, number of awards, order and batch size that were given. Nothing is marked or picked, and the names are hidden. | answers.stet, competition.stet |
 | Shuffling loses nobody, and keeps each name with its own answers and details. | competition.stet |

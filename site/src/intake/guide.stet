@@ -11,7 +11,8 @@ pub fn read(text: Str) -> List<Criterion> fails Problem {
 fn from_rows(rows: [Row], is_split_at_commas: Bool) -> List<Criterion> fails Problem {
   // If a weight or the weights' heading has a %, each question's share of the total is in
   // proportion to its percent.
-  spec column = if meaning(rows[0].cell(2)) == :weight { 2 } else { 1 }
+  spec has_header = has_words_for_numbers(rows[0])
+  spec column = if has_header and meaning(rows[0].cell(2)) == :weight { 2 } else { 1 }
   claim if succeeds and any row in rows { row.cell(column).has('%') } {
     every one in result {
       every other in result {
@@ -54,7 +55,21 @@ fn from_rows(rows: [Row], is_split_at_commas: Bool) -> List<Criterion> fails Pro
     criteria.push(read_criterion(row, is_split_at_commas))
   }
 
+  weight_column = if is_weight_first { 1 } else { 2 }
+  if rows.any(row => has_percent_sign(row.cell(weight_column))) { check_same_full_marks(criteria) }
   criteria
+}
+
+// The second is the sign that Chinese and Japanese keyboards type.
+fn has_percent_sign(cell: Str) -> Bool { cell.has('%') or cell.contains("％") }
+
+fn check_same_full_marks(criteria: [Criterion]) fails Problem {
+  least = criteria.min_by(it => it.scale.full_marks) else return
+  if criteria.first_where(it => it.scale.full_marks > least.scale.full_marks) is some(more) {
+    fail Problem {
+      message: "The weights are in percent, but “{least.title}” is out of {least.scale.full_marks} and “{more.title}” is out of {more.scale.full_marks}. An answer earns its mark times its weight, so “{more.title}” would count for more than its percent. Use the same full marks throughout, or plain multipliers with no %.",
+    }
+  }
 }
 
 const number_starts = ascii_set("0123456789+-.")

@@ -4,8 +4,9 @@ fn summary(text: Str) -> List<Text> {
 }
 
 test "a guide can be pasted or typed, with or without a header" {
-  expect summary("Question\tWeight\tOut of\nNeed\t3\t5\tA real gap\n\nPlan\t40%\t10")
+  expect summary("Question\tWeight\tOut of\nNeed\t3\t5\tA real gap\n\nPlan\t40\t10")
     == ["Need: 3 × 5 [A real gap]", "Plan: 40 × 10 []"]
+  expect summary("Need\t60%\t10\nPlan\t40%\t10") == ["Need: 60 × 10 []", "Plan: 40 × 10 []"]
   expect summary("Need, 3, 5, Costs, income and savings")
     == ["Need: 3 × 5 [Costs, income and savings]"]
   expect summary("Why us, and why now? | 3 | 5 | One | Two")
