@@ -71,3 +71,58 @@ test "a word that only begins or ends with a name is left alone" {
   answer = "Adapt, Canada, leeway, Ashlee and mama"
   expect hide_name(answer, "Ada Ma Lee") == answer
 }
+
+// Some of these have several characters, and ℹ, ー and ـ count as letters in Unicode.
+const word_enders: List<Text> = [
+  "💙",
+  "❤\u{fe0f}",
+  "❤\u{fe0e}",
+  "ℹ\u{fe0f}",
+  "1\u{fe0f}\u{20e3}",
+  "👍🏽",
+  "🇬🇭",
+  "👩\u{200d}⚕\u{fe0f}",
+  "ー",
+  "ｰ",
+  "ﾀﾞ",
+  "々",
+  "は",
+  "我",
+  "은",
+  "ก่",
+  "و",
+  "لِ",
+  "لـ",
+  "ו",
+  "की",
+  "და",
+  "α",
+  "ի",
+]
+
+test "an emoji or a character of another script ends a word, just as a space does" {
+  (first, last) = each(("Ada", "Lee"), ("José", "Müller"), ("Ольга", "Петрова"))
+  (name, ender) = ("{first} {last}", each(word_enders))
+  answer = each(
+    " {first} ",
+    "{first} {last} ",
+    " {first}{last} ",
+    unicode.lower(" {first} {last} "),
+    unicode.lower(" {first} "),
+  )
+  expect hide_name(answer.replace(" ", ender), name) == hide_name(answer, name).replace(" ", ender)
+}
+
+test "whatever character is beside a name, only one of its own script can make a longer word" (
+  beside: Char,
+) {
+  if unicode.script(beside) != :latin and beside != '@' {
+    expect hide_name("{beside}Ada", "Ada Lee") == "{beside}[hidden]"
+    expect not hide_name("Ada{beside}", "Ada Lee").contains("Ada")
+  }
+}
+
+test "an emoji or a Japanese word before an address is left whole" {
+  before = each("❤\u{fe0f}", "ℹ\u{fe0f}", "1\u{fe0f}\u{20e3}", "リーダー")
+  expect hide_name("{before}al@example.org", "Ada Lee") == "{before}[hidden]"
+}
