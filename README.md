@@ -90,6 +90,13 @@ As soon as the answers can be read, their headings are listed beside them, for y
 - A ticked column is never given to you to mark. A guide that has it is refused, and a drafted guide leaves it out. Any other column can be scored, whatever its heading. Ticking doesn't rewrite a guide that's already there, so tick before you draft.
 - Your ticks stay while the headings stay exactly the same, and different headings start afresh. While the box is empty or can't be read, as when a row is half typed, the ticks are kept for the next sheet that can be.
 
+## What's blacked out
+
+While names are hidden, each answer has its writer's own name blacked out, and any word with an @ in it. Case and accents make no difference. The rest is left as it was written.
+
+- Each part of the name is hidden where it's a whole word, and so is a word that's made of the parts run together. In a script with no capitals, a part is hidden inside a longer word too.
+- An emoji, or a character of another script, ends a word as a space does.
+
 ## Where the brief was silent
 
 - An answer earns its mark times its weight. So of two questions with the same weight, one that's marked out of 10 counts for twice as much as one that's out of 5.

@@ -1,88 +1,174 @@
 // Hides an applicant's own name, and any email address, where it turns up inside an answer.
-import text_search
+import text_search { Span }
 import unicode
+import ./words { Word, starts_with }
 
 // It's the same for every name, so that its length gives nothing away.
 pub const mask = "[hidden]"
 
+// Each rule looks at the answer as it was written, so none can hide a name from another.
 pub fn hide_name(answer: Str, name: Str) -> Text {
-  var text = hide_addresses(answer)
-
-  // A script with no capitals may have no spaces either, so such a name is hidden anywhere.
-  for spelling in spellings_without_capitals(name) { text = text.replace(spelling, mask) }
-
-  parts = words(name, is_in_spaced_word).filter(part => not is_initial(part))
-  hide_words(text, parts.map(part => text_search.fold(part)))
+  addresses = find_addresses(answer)
+  parts = find_parts(answer, Name(name), addresses)
+  black_out(answer, addresses + find_without_capitals(answer, name) + parts)
 }
 
-// A lone character turns up in too many other words, so it's hidden only beside another part.
-fn spellings_without_capitals(name: Str) -> List<Text> {
-  parts = words(name, is_in_word).filter(part => not starts_with(part, has_capitals))
-  var found = List<Text>()
-  for at, first in parts {
-    for other, second in parts {
-      if at != other and (is_initial(first) or is_initial(second)) {
-        found.extend(["{first}{second}", "{first} {second}"])
-      }
-    }
+// Spans that touch or overlap share a mask.
+fn black_out(text: Str, spans: [Span]) -> Text {
+  var shown = "", done: Size = 0
+  for at, span in spans.sorted_by(it => it.start) {
+    if at == 0 or span.start > done { shown.add("{text[done..span.start]}{mask}") }
+    done = max(done, span.end)
   }
 
-  for part in parts {
-    if not is_initial(part) { found.push(part) }
+  shown + text[done..]
+}
+
+fn find_addresses(text: Str) -> List<Span> {
+  var found = List<Span>(), rest = text
+  if not text.has('@') { return found }
+  while not rest.is_empty() {
+    (run, after) = unicode.split_prefix_where(
+      unicode.split_prefix_where(rest, c => not is_in_address(c)).1,
+      is_in_address,
+    )
+    end = text.size - after.size
+    if run.has('@') and run.chars.any(unicode.is_letter) {
+      found.push(Span { start: end - run.size, end })
+    }
+
+    rest = after
   }
 
   found
 }
 
-fn words(name: Str, is_inside: fn(Char) -> Bool) -> List<Str> {
-  runs(name, is_inside).filter(run => starts_with(run, is_inside))
-}
-
-fn is_initial(part: Str) -> Bool { unicode.grapheme_count(part) <= 1 }
-
-// Unicode counts Georgian as lower case, but its names don't begin with a capital.
-fn has_capitals(c: Char) -> Bool {
-  (unicode.is_upper(c) or unicode.is_lower(c)) and unicode.script(c) != :georgian
-}
-
-// A combining mark is an accent, or in scripts such as Devanagari and Thai, a vowel.
-fn is_in_word(c: Char) -> Bool { unicode.is_letter(c) or unicode.mark_category(c) is not none }
-
-// These scripts run straight on into a name in another, so a word ends where they begin.
-fn is_in_spaced_word(c: Char) -> Bool {
-  if c <= '~' { return c is 'a'..='z' | 'A'..='Z' }
-  is_in_word(c)
-    and unicode.script(c) is not :han | :hiragana | :katakana | :hangul | :thai | :lao | :khmer
-      | :myanmar
-}
-
 fn is_in_address(c: Char) -> Bool {
-  is_in_spaced_word(c) or c is '0'..='9' | '@' | '.' | '_' | '-' | '+' | '\''
+  match words.script(c) {
+    none => c is '0'..='9' | '@' | '.' | '_' | '-' | '+' | '\'' | 'ʹ'..='ʿ'
+    // These end an emoji.
+    some(:inherited) => c is not '\u{fe0e}' | '\u{fe0f}' | '\u{20e3}'
+    some(script) => script != words.unspaced
+  }
 }
 
-fn hide_addresses(text: Str) -> Text {
-  var hidden = ""
-  for run in runs(text, is_in_address) {
-    hidden.add(if run.has('@') and run.chars.any(unicode.is_letter) { mask } else { run })
+// A script with no capitals may have no spaces either, so such a name is hidden anywhere.
+fn find_without_capitals(text: Str, name: Str) -> List<Span> {
+  var found = List<Span>()
+  for spelling in spellings_without_capitals(name) {
+    var end: Size = 0
+    while text[end..].find_bytes(spelling) is some(skipped) {
+      found.push(Span { start: end + skipped, end: end + skipped + spelling.size })
+      end += skipped + spelling.size
+    }
   }
 
-  hidden
+  found
 }
+
+// A lone character turns up in too many other words, so it's hidden only beside another part.
+fn spellings_without_capitals(name: Str) -> List<Text> {
+  parts = words.of(name).filter(part => not part.has_capitals())
+  var found = List<Text>()
+  for at, first in parts {
+    for other, second in parts {
+      if at != other and (first.is_one_letter() or second.is_one_letter()) {
+        found.extend(["{first.text}{second.text}", "{first.text} {second.text}"])
+      }
+    }
+  }
+
+  for part in parts {
+    if not part.is_one_letter() { found.push(part.text) }
+  }
+
+  found
+}
+
+// The keys by which a name is known in the scripts that have spaces.
+type Name {
+  // Its words of two letters or more.
+  parts: List<Text>,
+  // Those, with any that are written as one joined up, as in Kaʻiulani.
+  units: List<Text>,
+  // No mention of it has a longer key.
+  size: Size,
+}
+
+fn Name.new(name: Str) -> Name {
+  spaced = words.of(name).filter(word => word.script != words.unspaced)
+  var units = List<Text>(), first: Size = 0
+  for last, word in spaced {
+    if spaced.get(last + 1) is some(next) and is_joint(gap(name, word, next)) { continue }
+    if last > first or not word.is_one_letter() { units.push(key_of(spaced[first..last + 1])) }
+    first = last + 1
+  }
+
+  Name {
+    parts: spaced.filter(word => not word.is_one_letter()).map(word => word.key),
+    units,
+    size: key_of(spaced).size,
+  }
+}
+
+fn key_of(run: [Word]) -> Text { run.map(word => word.key).join("") }
+
+fn gap(text: Str, before: Word, after: Word) -> Str { text[before.end()..after.start] }
+
+// Words with just this between them are written as one.
+fn is_joint(gap: Str) -> Bool { gap.chars.all(c => c is 'ʹ'..='ʿ') }
+
+// The words of an answer, from `first` to `last`, that spell a part of the name, or several. It's
+// in doubt if it could be an ordinary word.
+data Mention { first: Size, last: Size, is_in_doubt: Bool }
 
 // Hiding every "will" or "hope" would spoil the answer and give the name away. So a word in lower
 // case is hidden only if it's next to another part of the name.
-fn hide_words(text: Str, name_parts: [Text]) -> Text {
-  pieces = runs(text, is_in_spaced_word)
-  folded = pieces.map(piece => text_search.fold(piece))
-  is_part = folded.map(piece => name_parts.has(piece))
-  var hidden = ""
-  for at, piece in pieces {
-    has_neighbor = is_part.get(at - 2) == true or is_part.get(at + 2) == true
-    is_name = is_part[at] and (has_neighbor or not is_lower_case(piece))
-    hidden.add(if is_name or is_run_together(folded[at], name_parts) { mask } else { piece })
+fn find_parts(text: Str, name: Name, addresses: [Span]) -> List<Span> {
+  all = words.of(text)
+  var mentions = List<Mention>(), next: Size = 0
+  while next < all.size {
+    (word, longest) = (all[next], longest_mention(text, all, next, name))
+    next = (longest?.last else next) + 1
+    if longest is some(mention) and not addresses.any(it => it.start <= word.start < it.end) {
+      mentions.push(mention)
+    }
   }
 
-  hidden
+  var found = List<Span>()
+  for at, mention in mentions {
+    has_neighbor = (at > 0 and are_neighbors(all, mentions[at - 1], mention))
+      or (at + 1 < mentions.size and are_neighbors(all, mention, mentions[at + 1]))
+    if has_neighbor or not mention.is_in_doubt {
+      found.push(Span { start: all[mention.first].start, end: all[mention.last].end() })
+    }
+  }
+
+  found
+}
+
+fn longest_mention(text: Str, all: [Word], first: Size, name: Name) -> Mention? {
+  var longest: Mention? = none, key = ""
+  for last in first..all.size {
+    if last > first and not is_joint(gap(text, all[last - 1], all[last])) { break }
+    key.add(all[last].key)
+    if all[last].key.is_empty() or key.size > name.size { break }
+    if is_run_together(key, name.parts) or is_run_together(key, name.units) {
+      longest = Mention { first, last, is_in_doubt: false }
+    } else if name.parts.has(key) or name.units.has(key) {
+      written = text[all[first].start..all[last].end()]
+      longest = Mention { first, last, is_in_doubt: is_lower_case(written) }
+    }
+  }
+
+  longest
+}
+
+// Another script counts as a space if it has none of its own, or runs straight on from the name.
+fn are_neighbors(all: [Word], before: Mention, after: Mention) -> Bool {
+  all[before.last + 1..after.first].all(
+    word => word.script == words.unspaced or word.start == all[before.last].end()
+  )
 }
 
 fn is_lower_case(word: Str) -> Bool {
@@ -99,23 +185,4 @@ fn is_run_together(word: Str, name_parts: [Text]) -> Bool {
   }
 
   true
-}
-
-// Cuts a text into pieces whose characters, by turns, all pass the test and all fail it.
-fn runs(text: Str, is_wanted: fn(Char) -> Bool) -> List<Str> {
-  var found = List<Str>(), rest = text
-  while not rest.is_empty() {
-    passes = starts_with(rest, is_wanted)
-    (run, after) = unicode.split_prefix_where(rest, c => is_wanted(c) == passes)
-    found.push(run)
-    rest = after
-  }
-
-  found
-}
-
-fn starts_with(text: Str, is_wanted: fn(Char) -> Bool) -> Bool {
-  for c in text.chars { return is_wanted(c) }
-
-  false
 }

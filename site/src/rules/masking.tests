@@ -126,3 +126,10 @@ test "an emoji or a Japanese word before an address is left whole" {
   before = each("❤\u{fe0f}", "ℹ\u{fe0f}", "1\u{fe0f}\u{20e3}", "リーダー")
   expect hide_name("{before}al@example.org", "Ada Lee") == "{before}[hidden]"
 }
+
+// The Arabic stroke that stretches a word counts for nothing when words are compared.
+expect hide_name("ـAda", "Ada Lee") == "ـ[hidden]"
+
+test "a name that mixes two scripts is hidden whole" {
+  expect hide_name("Я Дмитрiй.", "Дмитрiй Петров") == "Я [hidden]."
+}
