@@ -22,6 +22,32 @@ fn expect_blind_until_revealed(cases: [Case]) {
   expect tab.texts(css(".contender .answer")).sorted() == cases.map(it => "{it.written} 3").sorted()
 }
 
+test "a name with a one-letter part is hidden whole" {
+  expect_blind_until_revealed([
+    case(
+      "Sean O'Brien",
+      "my name is sean o'brien. See seanobrien.com or #SeanOBrien or linkedin.com/in/sean-obrien",
+      "my name is [hidden]. See [hidden].com or #[hidden] or linkedin.com/in/[hidden]-[hidden]",
+    ),
+    case("Sean O'Brien", "Ask O’Brien or OBrien.", "Ask [hidden] or [hidden]."),
+    case(
+      "Ada J. Lee",
+      "thanks from ada j. lee at adajlee.com",
+      "thanks from [hidden] at [hidden].com",
+    ),
+    case("Maria D'Souza", "maria d'souza at mariadsouza.com", "[hidden] at [hidden].com"),
+  ])
+}
+
+test "a name is hidden when the answer spaces it differently from the sheet" {
+  expect_blind_until_revealed([
+    case("山田太郎", "山田 太郎と申します。", "[hidden]と申します。"),
+    case("김민수", "저는 김 민수입니다", "저는 [hidden]입니다"),
+    case("MaryAnn DeLuca", "I am Mary Ann De Luca.", "I am [hidden] [hidden] [hidden] [hidden]."),
+    case("Sean OBrien", "The O'Brien farm", "The [hidden] farm"),
+  ])
+}
+
 test "a name is hidden after an emoji or a character of another script" {
   expect_blind_until_revealed([
     case(
