@@ -133,3 +133,121 @@ expect hide_name("ـAda", "Ada Lee") == "ـ[hidden]"
 test "a name that mixes two scripts is hidden whole" {
   expect hide_name("Я Дмитрiй.", "Дмитрiй Петров") == "Я [hidden]."
 }
+
+type Gap =
+  | nothing
+  | space
+  | spaces
+  | line
+  | apostrophe
+  | curly
+  | okina
+  | hyphen
+  | stop
+  | other(Char)
+
+fn Gap.text(self) -> Text {
+  match self {
+    :nothing => ""
+    :space => " "
+    :spaces => "\u{a0} \u{3000}"
+    :line => "\n"
+    :apostrophe => "'"
+    :curly => "’"
+    :okina => "ʻ"
+    :hyphen => "-"
+    :stop => ". "
+    :other(c) => if unicode.is_letter(c) or unicode.mark_category(c) is not none {
+      ""
+    } else {
+      "{c}"
+    }
+  }
+}
+
+// The gaps go between its letters in turn, until they run out.
+fn spaced_out(letters: Str, gaps: [Gap]) -> Text {
+  var text = "", rest = gaps
+  for letter in unicode.graphemes(letters) {
+    if not text.is_empty() and rest is [gap, ..] {
+      text.add(gap.text())
+      rest = rest[1..]
+    }
+
+    text.add(letter)
+  }
+
+  text
+}
+
+test "no spacing or punctuation, in the sheet or the answer, lets a letter of the whole name show" (
+  in_sheet: List<Gap>,
+  in_answer: List<Gap>,
+) {
+  letters = each(
+    "SeanOBrien",
+    "AdaJLee",
+    "JoséMüller",
+    "ОльгаПетрова",
+    "山田太郎",
+    "김민수",
+    "عبدالله",
+    "सीताशर्मा",
+    "Eva田中",
+  )
+  cased = each(letters, unicode.lower(letters), unicode.upper(letters))
+  (name, written) = (spaced_out(letters, in_sheet), spaced_out(cased, in_answer))
+
+  // A name of one word can't be told from an ordinary one, if it's alone and in lower case.
+  if name == letters and written == cased and is_lower_case(written) { return }
+  hidden = hide_name("Say (1) {written} (2) now", name)
+  inside = hidden.strip_prefix("Say (1) {mask}")?.strip_suffix(" (2) now") else "unchanged"
+  expect not inside.replace(mask, "").chars.any(unicode.is_letter)
+}
+
+test "a whole name is hidden with its initials, whichever of its columns comes first" {
+  name = each("Ada J. Lee", "Lee Ada J", "Lee, Ada J.", "J Lee Ada")
+  written = each("ada j. lee", "adajlee", "Lee, Ada J", "a d a j l e e", "ADA-J-LEE")
+  expect hide_name("By {written}, 19", name).replace(mask, "").replace(", ", "") == "By 19"
+}
+
+test "a surname is hidden whole by itself, whether or not the sheet or the answer has its apostrophe" {
+  (start, rest) = each(("O", "Brien"), ("D", "Souza"), ("De", "Andre"), ("Ka", "Iulani"))
+  joints: List<Text> = ["", "'", "’", "ʼ", "`", "´", " ", "' "]
+  surname = "{start}{each(joints)}{rest}"
+  name = each("Sean {surname}", unicode.upper("{surname}, Sean"), unicode.lower("Sean {surname}"))
+  hidden = hide_name("Mr {start}{each(joints)}{rest}'s farm", name)
+  expect hidden.replace("{mask} {mask}", mask) == "Mr [hidden]'s farm"
+}
+
+test "a name is hidden with its initials when its middle name is left out" {
+  name = each("Sean Patrick J. O'Brien", "OBrien Sean J Patrick")
+  written = each("sean o'brien", "seanobrien", "obrien_sean", "#SeanO'Brien", "sean j. obrien")
+  expect not hide_name(written, name).replace(mask, "").chars.any(unicode.is_letter)
+}
+
+// Each of these has some of the name's letters in a row, and isn't the name.
+test "ordinary words are left as they were written" {
+  (name, answer) = each(
+    ("Grace Im", "I'm glad. I'M GLAD. I’m glad."),
+    ("Amy Adams", "I got an A. My teacher, a my-way sort, has an Adam's apple."),
+    ("Ian Soto", "Am I an artist? So to speak."),
+    ("Ann S. Park", "A Spark, a SPARK. It's park day, and plan S."),
+    ("Will A. Park", "I will, a lot. We go to a park."),
+    ("Mary Ann E. Lee", "Maryanne"),
+    ("Sean O'Brien", "O, an o'brien is a potato."),
+    ("Ada J. Lee", "Canada j. leeway"),
+    ("Will", "I will go."),
+    ("J", "Plan J"),
+    ("王", "王府井"),
+    ("أمل", "عامل"),
+  )
+  expect hide_name(answer, name) == answer
+}
+
+test "the words beside a name are left as they were written" {
+  expect hide_name("I'm Grace. Yes, I'm Grace Im.", "Grace Im")
+    == "I'm [hidden]. Yes, I'm [hidden] [hidden]."
+  expect hide_name("I am Ada Lee. I swim.", "Ada I. Lee") == "I am [hidden] [hidden]. I swim."
+  expect hide_name("See the park. will@example.org", "Will A. Park") == "See the park. [hidden]"
+}
