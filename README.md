@@ -94,6 +94,7 @@ As soon as the answers can be read, their headings are listed beside them, for y
 
 While names are hidden, each answer has its writer's own name blacked out, and any word with an @ in it. Case and accents make no difference. The rest is left as it was written.
 
+- The whole name is hidden, initials included, whatever spaces or punctuation are between its letters, in the sheet or in the answer. So is the name turned round, as in "Lee, Ada J." That holds even where its letters meet by chance, as in "a long way" for A. Long. Commas and the like are left where they were.
 - Each part of the name is hidden where it's a whole word, and so is a word that's made of the parts run together. In a script with no capitals, a part is hidden inside a longer word too.
 - An emoji, or a character of another script, ends a word as a space does.
 

@@ -8,9 +8,12 @@ pub const mask = "[hidden]"
 
 // Each rule looks at the answer as it was written, so none can hide a name from another.
 pub fn hide_name(answer: Str, name: Str) -> Text {
-  addresses = find_addresses(answer)
-  parts = find_parts(answer, Name(name), addresses)
-  black_out(answer, addresses + find_without_capitals(answer, name) + parts)
+  (addresses, all) = (find_addresses(answer), words.of(answer))
+  spans = addresses
+    + find_whole_name(answer, all, words.of(name))
+    + find_without_capitals(answer, name)
+    + find_parts(answer, all, Name(name), addresses)
+  black_out(answer, spans)
 }
 
 // Spans that touch or overlap share a mask.
@@ -50,6 +53,73 @@ fn is_in_address(c: Char) -> Bool {
     some(:inherited) => c is not '\u{fe0e}' | '\u{fe0f}' | '\u{20e3}'
     some(script) => script != words.unspaced
   }
+}
+
+// Only the letters count here, and not what's between them. The name's words may be turned round,
+// since a sheet can have the surname first.
+fn find_whole_name(text: Str, all: [Word], name: [Word]) -> List<Span> {
+  (letters, as_given) = (key_of(all), key_of(name))
+  turned = Set.of(List.filled_by(name.size, at => key_of(name[at..]) + key_of(name[..at])))
+  var found = List<Span>()
+  for spelling in turned {
+    if spelling.is_empty() or not letters.contains(spelling) { continue }
+    pieces = all.flat_map(word => word.pieces())
+    for run in runs_that_spell(spelling, pieces) {
+      gaps = List.filled_by(run.size - 1, at => gap(text, run[at], run[at + 1]))
+
+      // One word that's written as one is left to the rules for a part of a name.
+      if name.size == 1 and gaps.all(it => it.is_empty()) { continue }
+
+      // "I'm Grace" isn't Grace Im turned round.
+      if spelling != as_given and has_contraction(text, run) { continue }
+      found.extend(cover(text, run))
+    }
+  }
+
+  found
+}
+
+fn runs_that_spell(spelling: Str, pieces: [Word]) -> List<[Word]> {
+  var found = List<[Word]>(), first: Size = 0
+  while first < pieces.size {
+    var rest = spelling, end = first
+    while not rest.is_empty() and pieces.get(end) is some(piece) {
+      rest = rest.strip_prefix(piece.key) else break
+      end += 1
+    }
+
+    is_spelled = rest.is_empty() and not pieces[first].key.is_empty()
+    if is_spelled { found.push(pieces[first..end]) }
+    first = if is_spelled { end } else { first + 1 }
+  }
+
+  found
+}
+
+// A mask for each word would give away an initial or an apostrophe, so those share their
+// neighbor's. Any other punctuation stays.
+fn cover(text: Str, run: [Word]) -> List<Span> {
+  var found = List<Span>()
+  for at, word in run {
+    var end = word.end()
+    if run.get(at + 1) is some(next) {
+      between = gap(text, word, next)
+      has_initial = word.is_one_letter() or next.is_one_letter()
+      if is_joint(between) or (has_initial and between.chars.all(is_in_name)) { end = next.start }
+    }
+
+    found.push(Span { start: word.start, end })
+  }
+
+  found
+}
+
+fn is_in_name(c: Char) -> Bool { c == '.' or is_apostrophe(c) or is_space_or_hyphen(c) }
+
+fn is_apostrophe(c: Char) -> Bool { c is '\'' | '‘' | '’' | '`' | '´' | '′' | '＇' | 'ʹ'..='ʿ' }
+
+fn is_space_or_hyphen(c: Char) -> Bool {
+  c is '-' | '‐' | '‑' or unicode.category(c) == :space_separator
 }
 
 // A script with no capitals may have no spaces either, so such a name is hidden anywhere.
@@ -118,14 +188,26 @@ fn gap(text: Str, before: Word, after: Word) -> Str { text[before.end()..after.s
 // Words with just this between them are written as one.
 fn is_joint(gap: Str) -> Bool { gap.chars.all(c => c is 'ʹ'..='ʿ') }
 
+fn has_contraction(text: Str, run: [Word]) -> Bool {
+  for at in 1..run.size {
+    if is_contraction(text, run[at - 1], run[at]) { return true }
+  }
+
+  false
+}
+
+fn is_contraction(text: Str, word: Word, ending: Word) -> Bool {
+  ending.key is "d" | "ll" | "m" | "re" | "s" | "t" | "ve"
+    and starts_with(gap(text, word, ending), is_apostrophe)
+}
+
 // The words of an answer, from `first` to `last`, that spell a part of the name, or several. It's
 // in doubt if it could be an ordinary word.
 data Mention { first: Size, last: Size, is_in_doubt: Bool }
 
 // Hiding every "will" or "hope" would spoil the answer and give the name away. So a word in lower
 // case is hidden only if it's next to another part of the name.
-fn find_parts(text: Str, name: Name, addresses: [Span]) -> List<Span> {
-  all = words.of(text)
+fn find_parts(text: Str, all: [Word], name: Name, addresses: [Span]) -> List<Span> {
   var mentions = List<Mention>(), next: Size = 0
   while next < all.size {
     (word, longest) = (all[next], longest_mention(text, all, next, name))

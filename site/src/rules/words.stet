@@ -28,6 +28,18 @@ pub fn of(text: Str) -> List<Word> {
   found
 }
 
+// A name can begin or end anywhere in a word that has no capitals, so that's cut into its letters.
+pub fn Word.pieces(self) -> List<Word> {
+  if @has_capitals() { return [self] }
+  var found = List<Word>(), start = @start
+  for letter in unicode.graphemes(@text) {
+    found.push(word(letter, start, @script))
+    start += letter.size
+  }
+
+  found
+}
+
 fn word(text: Str, start: Size, script: Script) -> Word {
   var key = text_search.fold(text)
   if key.chars.any(is_accent) { key = unicode.split_where(key, is_accent).join("") }
