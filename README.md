@@ -96,7 +96,15 @@ While names are hidden, each answer has its writer's own name blacked out, and a
 
 - The whole name is hidden, initials included, whatever spaces or punctuation are between its letters, in the sheet or in the answer. So is the name turned round, as in "Lee, Ada J." That holds even where its letters meet by chance, as in "a long way" for A. Long. Commas and the like are left where they were.
 - Each part of the name is hidden where it's a whole word, and so is a word that's made of the parts run together. In a script with no capitals, a part is hidden inside a longer word too.
+- A surname such as O'Brien or DeLuca is hidden whole by itself, whether or not the sheet or the answer has its apostrophe, or a space before its second capital. A contraction isn't taken for one, so "I'm" shows for Grace Im, unless it comes straight after "Grace".
 - An emoji, or a character of another script, ends a word as a space does.
+
+**These are missed:**
+
+- A word in lower case that isn't next to another part of the name, such as "will" or "o'brien", and an initial or a one-character name that stands alone.
+- A longer word that contains the name, such as "Canada" or "adaleeart.com" for Ada Lee.
+- Other forms of the name, such as a nickname, "the Lees", "Ольги" for Ольга, or 민수 for 김민수.
+- Anything else that identifies someone, such as a school or a phone number.
 
 ## Where the brief was silent
 
@@ -190,7 +198,7 @@ The page erases a competition, or unreadable work, only after you've said yes to
 ### Where the proofs stop
 
 - **Reading the pasted text is only tested.** That includes splitting it into rows and cells, dropping blank rows, numbering the sheet's rows, reading the guide's numbers, and telling whether a heading matches a question. So check the form's summary.
-- **Blacking out is only tested,** and an answer can still give its writer away. "What's only tested" lists what it's known to miss, and REVIEWS.md has more.
+- **Blacking out is only tested,** and an answer can still give its writer away. "What's blacked out" lists what it's known to miss.
 - **What's drawn, printed and downloaded is only tested.** The proofs cover the values that the screens are given. They don't cover the sentences around them, or that a screen or a button uses the right rule with the right values. Nor does every press reach the rules: Read ignores a mark that comes within 0.4 seconds of the last, in case a key has bounced.
 - **Saving, reloading and backups are only tested.** The rule on hiding names doesn't cover them: a backup file always has the names and details in it.
 - The proofs don't rule out a step that stops with an error, except in adding up a total.
@@ -206,7 +214,7 @@ The page erases a competition, or unreadable work, only after you've said yes to
 - Which column starts ticked, and that the form passes on the ticks that it shows.
 - That the orders of applicants and answers are shuffled, in a batch too, and that every answer which is asked for could alter the awards. That last is tried on small generated competitions, in whole rounds.
 - That Undo and a reload bring back the same answer, and that leaders first saves reading, which is tried on two examples. schedule.tests also compares the batches with a plain model, through generated marks, corrections, switches, changes of awards and Undos.
-- Blacking out an applicant's own name, and email addresses, inside their answers. It misses a nickname, a name in lower case that isn't next to another part of it, an initial or a one-character name that stands alone, and anything else that identifies someone. It hides any word with an @ in it, and any that's made of the name's parts run together. In a script with no capitals, it also hides a name that's inside a longer word.
+- Blacking out an applicant's own name, and email addresses, inside their answers, and leaving the rest alone. masking.tests puts generated spaces and punctuation between the letters of names in several scripts, and generated characters beside them.
 - The wording of the explanations, and of the changes after the names were seen, and that no change is listed twice.
 - Which names count as the same, that the form and the results look for them in every row, and which rows a winner's note gives.
 - The downloaded results. report.tests compares them with a plain model, from a pasted sheet through generated moves and reloads. It also checks that while names are hidden, the results stay the same if applicants are renamed to share a name, or a detail is changed.

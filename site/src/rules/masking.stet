@@ -71,7 +71,7 @@ fn find_whole_name(text: Str, all: [Word], name: [Word]) -> List<Span> {
       if name.size == 1 and gaps.all(it => it.is_empty()) { continue }
 
       // "I'm Grace" isn't Grace Im turned round.
-      if spelling != as_given and has_contraction(text, run) { continue }
+      if spelling != as_given and run.any(word => ends_contraction(text, word)) { continue }
       found.extend(cover(text, run))
     }
   }
@@ -157,26 +157,35 @@ fn spellings_without_capitals(name: Str) -> List<Text> {
 
 // The keys by which a name is known in the scripts that have spaces.
 type Name {
-  // Its words of two letters or more.
+  // Its words of two letters or more, and its others.
   parts: List<Text>,
-  // Those, with any that are written as one joined up, as in Kaʻiulani.
-  units: List<Text>,
+  initials: List<Text>,
+  // The parts, with any that are written as one joined up, as in O'Brien.
+  joined: List<Text>,
+  // Each initial with the word after it, since a sheet can have "O Brien".
+  prefixed: List<Text>,
   // No mention of it has a longer key.
   size: Size,
 }
 
 fn Name.new(name: Str) -> Name {
   spaced = words.of(name).filter(word => word.script != words.unspaced)
-  var units = List<Text>(), first: Size = 0
+  var joined = List<Text>(), prefixed = List<Text>(), first: Size = 0
   for last, word in spaced {
-    if spaced.get(last + 1) is some(next) and is_joint(gap(name, word, next)) { continue }
-    if last > first or not word.is_one_letter() { units.push(key_of(spaced[first..last + 1])) }
+    if spaced.get(last + 1) is some(next) {
+      if word.is_one_letter() and not next.is_one_letter() { prefixed.push(word.key + next.key) }
+      if is_joint(gap(name, word, next)) { continue }
+    }
+
+    if last > first or not word.is_one_letter() { joined.push(key_of(spaced[first..last + 1])) }
     first = last + 1
   }
 
   Name {
     parts: spaced.filter(word => not word.is_one_letter()).map(word => word.key),
-    units,
+    initials: spaced.filter(word => word.is_one_letter()).map(word => word.key),
+    joined,
+    prefixed,
     size: key_of(spaced).size,
   }
 }
@@ -186,43 +195,44 @@ fn key_of(run: [Word]) -> Text { run.map(word => word.key).join("") }
 fn gap(text: Str, before: Word, after: Word) -> Str { text[before.end()..after.start] }
 
 // Words with just this between them are written as one.
-fn is_joint(gap: Str) -> Bool { gap.chars.all(c => c is 'ʹ'..='ʿ') }
-
-fn has_contraction(text: Str, run: [Word]) -> Bool {
-  for at in 1..run.size {
-    if is_contraction(text, run[at - 1], run[at]) { return true }
-  }
-
-  false
+fn is_joint(gap: Str) -> Bool {
+  gap != " "
+    and (gap.strip_suffix(" ") else gap).chars.all(
+      c => is_apostrophe(c) or unicode.is_default_ignorable(c)
+    )
 }
 
-fn is_contraction(text: Str, word: Word, ending: Word) -> Bool {
-  ending.key is "d" | "ll" | "m" | "re" | "s" | "t" | "ve"
-    and starts_with(gap(text, word, ending), is_apostrophe)
+fn ends_contraction(text: Str, word: Word) -> Bool {
+  word.key is "d" | "ll" | "m" | "re" | "s" | "t" | "ve"
+    and not unicode.split_suffix_where(text[..word.start], is_apostrophe).1.is_empty()
 }
 
 // The words of an answer, from `first` to `last`, that spell a part of the name, or several. It's
 // in doubt if it could be an ordinary word.
 data Mention { first: Size, last: Size, is_in_doubt: Bool }
 
+fn Mention.words(self, all: [Word]) -> [Word] { all[@first..@last + 1] }
+
 // Hiding every "will" or "hope" would spoil the answer and give the name away. So a word in lower
 // case is hidden only if it's next to another part of the name.
 fn find_parts(text: Str, all: [Word], name: Name, addresses: [Span]) -> List<Span> {
   var mentions = List<Mention>(), next: Size = 0
   while next < all.size {
-    (word, longest) = (all[next], longest_mention(text, all, next, name))
-    next = (longest?.last else next) + 1
-    if longest is some(mention) and not addresses.any(it => it.start <= word.start < it.end) {
+    if longest_mention(text, all, next, name) is some(mention)
+        and not addresses.any(it => it.start <= all[next].start < it.end) {
       mentions.push(mention)
+      next = mention.last
     }
+
+    next += 1
   }
 
   var found = List<Span>()
   for at, mention in mentions {
-    has_neighbor = (at > 0 and are_neighbors(all, mentions[at - 1], mention))
-      or (at + 1 < mentions.size and are_neighbors(all, mention, mentions[at + 1]))
-    if has_neighbor or not mention.is_in_doubt {
-      found.push(Span { start: all[mention.first].start, end: all[mention.last].end() })
+    if not mention.is_in_doubt { found.extend(cover(text, mention.words(all))) }
+    if mentions.get(at + 1) is some(after) and are_neighbors(all, mention, after, name) {
+      initials = all[mention.last + 1..after.first].filter(word => name.initials.has(word.key))
+      found.extend(cover(text, mention.words(all) + initials + after.words(all)))
     }
   }
 
@@ -232,13 +242,20 @@ fn find_parts(text: Str, all: [Word], name: Name, addresses: [Span]) -> List<Spa
 fn longest_mention(text: Str, all: [Word], first: Size, name: Name) -> Mention? {
   var longest: Mention? = none, key = ""
   for last in first..all.size {
-    if last > first and not is_joint(gap(text, all[last - 1], all[last])) { break }
+    if last > first and not could_be_one(text, all[last - 1], all[last]) { break }
     key.add(all[last].key)
     if all[last].key.is_empty() or key.size > name.size { break }
-    if is_run_together(key, name.parts) or is_run_together(key, name.units) {
+    written = text[all[first].start..all[last].end()]
+
+    // "I'm" isn't Im, though "Sa'd" is Sa'd.
+    is_as_in_sheet = name.joined.has(key) and not name.parts.has(key)
+    if last > first and ends_contraction(text, all[last]) and not is_as_in_sheet { break }
+
+    // "DSouza" is D Souza, though "Spark" isn't S. Park.
+    is_prefixed = name.prefixed.has(key) and (last > first or begins_with_two_capitals(written))
+    if is_run_together(key, name.parts, name.initials) or is_run_together(key, name.joined, []) {
       longest = Mention { first, last, is_in_doubt: false }
-    } else if name.parts.has(key) or name.units.has(key) {
-      written = text[all[first].start..all[last].end()]
+    } else if name.parts.has(key) or is_as_in_sheet or is_prefixed {
       longest = Mention { first, last, is_in_doubt: is_lower_case(written) }
     }
   }
@@ -246,25 +263,43 @@ fn longest_mention(text: Str, all: [Word], first: Size, name: Name) -> Mention? 
   longest
 }
 
+// They could be one part of a name, as "O'Brien" and "De Luca" could, but "I an" couldn't.
+fn could_be_one(text: Str, word: Word, next: Word) -> Bool {
+  between = gap(text, word, next)
+  is_joint(between)
+    or (starts_with(word.text, unicode.is_upper)
+      and starts_with(next.text, unicode.is_upper)
+      and between.chars.all(is_space_or_hyphen))
+}
+
 // Another script counts as a space if it has none of its own, or runs straight on from the name.
-fn are_neighbors(all: [Word], before: Mention, after: Mention) -> Bool {
+fn are_neighbors(all: [Word], before: Mention, after: Mention, name: Name) -> Bool {
   all[before.last + 1..after.first].all(
-    word => word.script == words.unspaced or word.start == all[before.last].end()
+    word => name.initials.has(word.key)
+      or word.script == words.unspaced
+      or word.start == all[before.last].end()
   )
+}
+
+fn begins_with_two_capitals(word: Str) -> Bool {
+  (capitals, rest) = unicode.split_prefix_where(word, unicode.is_upper)
+  capitals.char_count() == 2 and not rest.is_empty()
 }
 
 fn is_lower_case(word: Str) -> Bool {
   starts_with(word, unicode.is_lower) and not word.chars.any(unicode.is_upper)
 }
 
-// A link or a handle has two or more parts of the name with nothing between them, in any order.
-fn is_run_together(word: Str, name_parts: [Text]) -> Bool {
-  if name_parts.has(word) or not name_parts.any(part => word.starts_with(part)) { return false }
-  var rest = word, unused = name_parts.sorted_by(part => -part.size)
-  while not rest.is_empty() {
-    next = unused.find_where(part => rest.starts_with(part)) else return false
-    rest = rest[unused.remove(next).size..]
+// A link or a handle has two or more parts of the name, in any order, with nothing between them but
+// its initials.
+fn is_run_together(word: Str, parts: [Text], initials: [Text]) -> Bool {
+  if parts.has(word) or not parts.any(part => word.starts_with(part)) { return false }
+  var rest = word, unused = (parts + initials).sorted_by(part => -part.size)
+  while unused.find_where(part => rest.starts_with(part)) is some(next) {
+    part = unused.remove(next)
+    rest = rest[part.size..]
+    if rest.is_empty() { return parts.has(part) }
   }
 
-  true
+  false
 }

@@ -248,6 +248,12 @@ test "ordinary words are left as they were written" {
 test "the words beside a name are left as they were written" {
   expect hide_name("I'm Grace. Yes, I'm Grace Im.", "Grace Im")
     == "I'm [hidden]. Yes, I'm [hidden] [hidden]."
+  expect hide_name("I'm Ada.", "Ada M.") == "I'm [hidden]."
+  expect hide_name("Ask Sa'd's aunt.", "Sa'd Ali") == "Ask [hidden]'s aunt."
   expect hide_name("I am Ada Lee. I swim.", "Ada I. Lee") == "I am [hidden] [hidden]. I swim."
   expect hide_name("See the park. will@example.org", "Will A. Park") == "See the park. [hidden]"
+}
+
+test "a name is hidden when it comes straight after an address that ends in another part" {
+  expect hide_name("me@x.Lee Ada Jo", "Ada Jo Kim Lee") == "[hidden] [hidden] [hidden]"
 }
