@@ -1,7 +1,7 @@
 // From the pasted sheet to the winner: which name is hidden, and which is revealed.
 import csv
 import test_tabs { BrowserTab, css, role, wait }
-import ./steps { fill_in, shown }
+import ./steps { fill_in, read, shown }
 
 with test_tabs
 
@@ -139,4 +139,24 @@ test "a column with no heading can be ticked, and a missing name is pointed out"
   tab.click("Column 2 (no heading)")
   judge(tab)
   expect download(tab) == ["Ada Lee, yes, 15", "Benny Ben Osei, no, 6"]
+}
+
+test "Enter on a name's checkbox, an order or a number doesn't start the reading" {
+  tab = form("First,Last,Need\nAda,Lee,I am Ada Lee 1\nBen,Osei,I am Ben Osei 2")
+  tab.click("First")
+  tab.press("tab")
+  expect tab.is_focused("Last")
+  tab.press("enter")
+  expect tab.is_visible(start) and ticked(tab) == ["First"]
+  for control in ["Whole rounds", "Batch size", "Awards"] {
+    tab.press_in(control, "enter")
+    expect tab.is_visible(start) and ticked(tab) == ["First"]
+  }
+
+  tab.press_in("Last", "space")
+  tab.focus("Awards")
+  tab.press("tab")
+  expect tab.is_focused(start)
+  tab.press("enter")
+  expect read(tab).sorted() == ["I am [hidden] [hidden] 1", "I am [hidden] [hidden] 2"]
 }
