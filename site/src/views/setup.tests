@@ -84,6 +84,25 @@ test "the form's order and size outlast a look at the sample, and are used just 
   expect tab.is_checked("Whole rounds") and tab.value("Batch size") == "20"
 }
 
+test "Enter changes nothing on any control of the form until the start button, which a key works" {
+  set_time_limit(120s)
+  tab = fill_in()
+  tab.click(each("Whole rounds", "Leaders first"))
+  before = tab.texts(css(".setup"))
+  tab.focus("Answers")
+  var tried = 0
+  while not tab.is_focused(start) {
+    tab.press("enter")
+    expect tab.texts(css(".setup")) == before and tab.is_checked("Name")
+    tab.press("tab")
+    tried += 1
+  }
+
+  expect tried >= tab.count(css(".setup input")) - 1  // Tab stops at only one of the two orders.
+  tab.press(each("enter", "space"))
+  expect read(tab, at_most: 1).size == 1
+}
+
 test "a file fills the box, and one that isn't text leaves it alone" {
   tab = open_tab("/")
   tab.add_file("answers.csv", "text/csv", five_applicants.bytes)
