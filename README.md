@@ -11,7 +11,7 @@ It has no server, and keeps everything in the browser. It's written in Stet, who
 
 ## Using it
 
-1. **Paste** the answers from a spreadsheet, with a row of headings and a row for each applicant, and tick the columns that hold the applicant's name. Paste a guide whose questions match those headings, as in `Need | 3 | 5 | A specific gap in funding`, which is a weight of 3 and marks from 0 to 5. Or try the sample, where a stand-in can score a round or a batch for you.
+1. **Paste** the answers from a spreadsheet, with a row of headings and a row for each applicant, and tick the columns that hold the applicant's name. Paste a guide whose questions match those headings, as in `Need | 3 | 5 | A specific gap in funding`, which is a weight of 3 and marks from 0 to 5. Only the start button starts the reading, and Enter in a field doesn't. Or try the sample, where a stand-in can score a round or a batch for you.
 2. **Read.** Each round is one question, in its own shuffled order, and those worth the most points come first. Read whole rounds, or the leaders first. Click a mark or press its key. Z undoes.
 3. **Correct** a mark under Marks, where you can search the answers, or under Applicants.
 4. Under **Awards**, settle any tie, reveal the names, and print or download the results. Each early exit is explained there. Once the names are showing, the download has everyone's email and other details, and so does an opened applicant.

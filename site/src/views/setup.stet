@@ -72,7 +72,8 @@ pub view Setup() {
     (@reading_order, @batch_size) = (:whole_rounds, usual_size)
   }
 
-  <form class="setup" aria-label="Your applications" on.submit={start()}>
+  // Nothing submits this form, or Enter in any of its fields would start the reading.
+  <form class="setup" aria-label="Your applications">
     <PasteBox
       number={1}
       label="Answers"
@@ -122,7 +123,12 @@ pub view Setup() {
           :ready(matched) => <Summary matched={matched}/>
         }
       </div>
-      <button class="primary" disabled={@reviewed is not :ready(_) or @batch_size is none}>
+      <button
+        type="button"
+        class="primary"
+        disabled={@reviewed is not :ready(_) or @batch_size is none}
+        on.click={start()}
+      >
         "Hide the names and start"
       </button>
     </div>
