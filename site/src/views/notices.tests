@@ -1,5 +1,5 @@
 // A notice may name someone only while the names are showing.
-import test_tabs { BrowserTab, css, role }
+import test_tabs { BrowserTab, css, open_tab, role, wait }
 import ./steps { correct, read, start }
 
 with test_tabs
@@ -39,5 +39,45 @@ test "a notice's names go when the reader hides the names" {
   correct(tab, "Rent", 0)
   expect tab.is_visible(news)
   tab.click("Hide the names")
+  expect names_on(tab).is_empty()
+}
+
+fn set_awards(tab: BrowserTab, count: Int) {
+  for control in ["More", "Change the number of awards"] { tab.click(control) }
+  tab.type("Number of awards", "{count}")
+  tab.click("Save")
+}
+
+type Hiding = button | correction | undo | awards | erasing
+
+fn hide_names(tab: BrowserTab, hiding: Hiding) {
+  match hiding {
+    :button => for control in [role(:tab, "Awards"), "Hide the names"] { tab.click(control) }
+    :correction => correct(tab, "Books", 3)
+    :undo => for control in [role(:tab, "Read"), "Undo the change from 5 to 3", "Undo the 1"] {
+      tab.click(control)
+      wait(1s)
+    }
+    :awards => set_awards(tab, 3)
+    :erasing => for control in ["More", "Erase and start over", "Erase"] { tab.click(control) }
+  }
+}
+
+test "however the names come to be hidden, and in whichever tab, no notice names anyone" {
+  set_time_limit(120s)
+  tab = start(
+    answers: "Name,Need\nAda Lee,Rent 5\nBen Osei,Fees 4\nCy Park,Books 1\nDev Rao,Bus 1",
+    guide: "Need | 3 | 5",
+    awards: 1,
+  )
+  _ = read(tab)
+  for control in [role(:tab, "Awards"), "Reveal the names"] { tab.click(control) }
+  correct(tab, "Rent", 3)
+  set_awards(tab, 2)
+  expect tab.texts(css(".toast")).map(text => text.contains("Ada Lee")) == [true, true]
+
+  // A notice stays for as long as the pointer is on it.
+  tab.hover(css(".toast:last-child"))
+  hide_names(if each(false, true) { open_tab("/") } else { tab }, each(Hiding.all))
   expect names_on(tab).is_empty()
 }
