@@ -106,6 +106,8 @@ While names are hidden, each answer has its writer's own name blacked out, and a
 - Other forms of the name, such as a nickname, "the Lees", "Ольги" for Ольга, or 민수 for 김민수.
 - Anything else that identifies someone, such as a school or a phone number.
 
+A notice of a correction or a new number of awards uses names only while they're showing. It then has an OK button, and goes at once if they're hidden or the competition is erased, in this tab or another.
+
 ## Where the brief was silent
 
 - An answer earns its mark times its weight. So of two questions with the same weight, one that's marked out of 10 counts for twice as much as one that's out of 5.
@@ -219,6 +221,7 @@ The page erases a competition, or unreadable work, only after you've said yes to
 - Which names count as the same, that the form and the results look for them in every row, and which rows a winner's note gives.
 - The downloaded results. report.tests compares them with a plain model, from a pasted sheet through generated moves and reloads. It also checks that while names are hidden, the results stay the same if applicants are renamed to share a name, or a detail is changed.
 - That each applicant's details are put on their row of the download and above their answers, under the right headings, that none can run as a formula, and that none is printed.
+- That a notice goes when the names are hidden.
 - All that the page draws, and that each control makes the move that it names.
 - Saving, reloading and backups. If two tabs save at the same moment, the later save wins, and the other tab's move is lost. If each has begun its own competition, both are kept, and the one with more marks shows until it's erased. A real one comes before the sample.
 

@@ -54,7 +54,10 @@ pub const unspaced = Script.han
 // The script of the words that a character can be in, or none if it's never in one. An accent's is
 // `inherited`, since it goes with the letter before it.
 pub fn script(c: Char) -> Script? {
-  if c <= '~' { return if c is 'a'..='z' | 'A'..='Z' { Script.latin } else { none } }
+  if c <= '~' {
+    return if c is 'a'..='z' | 'A'..='Z' { Script.latin } else { none }
+  }
+
   if not unicode.is_letter(c) and unicode.mark_category(c) is none { return none }
   match unicode.script(c) {
     :han | :hiragana | :katakana | :hangul | :thai | :lao | :khmer | :myanmar => unspaced

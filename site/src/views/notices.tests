@@ -42,6 +42,15 @@ test "a notice's names go when the reader hides the names" {
   expect names_on(tab).is_empty()
 }
 
+test "while the names show, the latest three notices stay for their eight seconds" {
+  tab = revealed()
+  for mark in [0, 5, 0, 5] { correct(tab, "Rent", mark) }
+  wait(7s)
+  expect tab.texts(css(".toast")).map(text => text.contains(news)) == [false, true, false]
+  wait(2s)
+  expect tab.count(css(".toast")) == 0
+}
+
 fn set_awards(tab: BrowserTab, count: Int) {
   for control in ["More", "Change the number of awards"] { tab.click(control) }
   tab.type("Number of awards", "{count}")
@@ -54,9 +63,9 @@ fn hide_names(tab: BrowserTab, hiding: Hiding) {
   match hiding {
     :button => for control in [role(:tab, "Awards"), "Hide the names"] { tab.click(control) }
     :correction => correct(tab, "Books", 3)
-    :undo => for control in [role(:tab, "Read"), "Undo the change from 5 to 3", "Undo the 1"] {
-      tab.click(control)
-      wait(1s)
+    :undo => {
+      tab.click(role(:tab, "Read"))
+      for _ in 0..2 { tab.press("z") }
     }
     :awards => set_awards(tab, 3)
     :erasing => for control in ["More", "Erase and start over", "Erase"] { tab.click(control) }
@@ -75,9 +84,6 @@ test "however the names come to be hidden, and in whichever tab, no notice names
   correct(tab, "Rent", 3)
   set_awards(tab, 2)
   expect tab.texts(css(".toast")).map(text => text.contains("Ada Lee")) == [true, true]
-
-  // A notice stays for as long as the pointer is on it.
-  tab.hover(css(".toast:last-child"))
   hide_names(if each(false, true) { open_tab("/") } else { tab }, each(Hiding.all))
   expect names_on(tab).is_empty()
 }
