@@ -159,3 +159,8 @@ test "a guide is refused just when it's in percent and its full marks differ" (
       == List.filled_by(3, at => "Top {at}%: {weights[at]} × {full_marks[at]} [Gives 100%]")
   }
 }
+
+test "guidance that runs on to a second line is blamed, though both lines have a comma" {
+  expect summary("Need | 3 | 5 | A gap, in funds\n0 none, 5 severe")
+    == ["Row 2 needs a question, a weight and its full marks, as in “Need | 3 | 5”."]
+}
