@@ -164,3 +164,15 @@ test "guidance that runs on to a second line is blamed, though both lines have a
   expect summary("Need | 3 | 5 | A gap, in funds\n0 none, 5 severe")
     == ["Row 2 needs a question, a weight and its full marks, as in “Need | 3 | 5”."]
 }
+
+test "a refusal names the row that's at fault, whatever punctuation the guide's words have" {
+  between = each(" | ", "|", "\t", ",", ";")
+  other = each([", ", "; ", " | "].filter(it => it.trim() != between.trim()))
+  hint = each("A gap~in funds", "Rent~food~books~fees", "Levels 0~1~2~3").replace("~", other)
+  stray = each("0 none~5 severe", "more").replace("~", other)
+  var lines = List.filled_by(each(1, 2, 3), at => "Essay {at}/3/5/{hint}")
+  if each(false, true) { lines.insert(0, "Question/Weight/Out of/Notes{other}if any") }
+  at = each(1..=lines.size)
+  lines.insert(at, stray)
+  expect summary(lines.join("\n").replace("/", between))[0].starts_with("Row {at + 1} needs")
+}
