@@ -76,6 +76,7 @@ Two people can share a name, so rows with the same name are pointed out and neve
 ## How pasted text is read
 
 - A guide needs no header. If it has one, its second and third cells have to name the weight and the full marks, in either order, in words such as "Weight", "Multiplier", "Out of" or "Max". Any other first row with words for its numbers is refused.
+- A guide is split at whichever of bars, tabs, commas or semicolons gives its top rows their two numbers, so that a refusal names the row that's at fault. Guidance that's typed on a second line is a row of its own, and is refused.
 - Cells from the clipboard are refused if one opens a quote and doesn't close it, or if a quoted cell's lines could each be a whole row. The message names the row, and the same sheet can be opened as a CSV file. A cell that's all in quotes loses them.
 - Between bars that are typed with spaces, a quote is only text.
 - Between commas or semicolons, quotes follow CSV's rules. So if you type that way by hand, check the form's summary: a quote that's left open runs on to the next, taking any rows between, and `Need, 2,5, 5` is a weight of 2.

@@ -1,11 +1,28 @@
 // Reads a scoring guide. Each row has a question, its weight, its full marks and what to look for.
+import csv
 import ../rules/scores { FullMarks, Scale, Weight }
 import ./sheet { Problem, Row }
 
 pub data Criterion { title: Text, scale: Scale, guidance: Text }
 
 pub fn read(text: Str) -> List<Criterion> fails Problem {
-  from_rows(sheet.rows(text), sheet.separator(text) == ',')
+  between = separator(text)
+  from_rows(sheet.split(text, between), between == ',')
+}
+
+// A stray line can mislead the usual guess, so another separator wins if it reads further down.
+fn separator(text: Str) -> csv.Separator {
+  choices: List<csv.Separator> = [sheet.separator(text), '|', '\t', ',', ';']
+  choices.max_by(between => sound_rows_on_top(text, between)) else panic("there are choices")
+}
+
+fn sound_rows_on_top(text: Str, between: csv.Separator) -> Size {
+  rows = sheet.split(text, between) catch _ { return 0 }
+  rows.find_where(row => not [row.cell(1), row.cell(2)].all(is_number_or_heading)) else rows.size
+}
+
+fn is_number_or_heading(cell: Str) -> Bool {
+  cell.replace("%", "").trim().to_float() is not none or meaning(cell) != :unknown
 }
 
 fn from_rows(rows: [Row], is_split_at_commas: Bool) -> List<Criterion> fails Problem {

@@ -38,10 +38,10 @@ fn has_tabs_only_inside_cells(text: Str, between: csv.Separator) -> Bool {
     and grid.any(row => not row.any(cell => cell.has('\t')))
 }
 
-// The rows that have anything in them, with their cells trimmed.
-pub fn rows(text: Str) -> List<Row> fails Problem {
-  between = separator(text)
+pub fn rows(text: Str) -> List<Row> fails Problem { split(text, separator(text)) }
 
+// The rows that have anything in them, with their cells trimmed.
+pub fn split(text: Str, between: csv.Separator) -> List<Row> fails Problem {
   // On the clipboard, a spreadsheet leaves the quotes in a cell of one line as they were typed.
   // Between bars that were typed by hand, every quote is only text.
   is_typed = between == '|' and top_line(text).contains(" | ")
