@@ -149,3 +149,16 @@ test "the results download with every mark, and with names only once they're rev
   expect rows[1][9..].join(",") == "unread,5,"
   expect rows[3][8] == "Tied at the cutoff with 13 points, and wasn't picked by the reader."
 }
+
+test "an explanation's numbers all have their commas, and the download's totals have none" {
+  tab = start(
+    answers: "Name,Need,Plan\nAda Lee,Rent 5,Law 1\nBen Osei,Fees 2,Art 1",
+    guide: "Need | 1000 | 5\nPlan | 400 | 5",
+    awards: 1,
+  )
+  _ = read(tab)
+  for control in ["See the winners", "Reveal the names"] { tab.click(control) }
+  why = "Full marks on the unread answer would raise 2,000 points to 4,000, but 1 other has more than that already, and there is 1 award."
+  expect tab.is_visible(why)
+  expect download(tab)[2][1..8] == ["Ben Osei", "3", "no", "Out", "2000", "4000", why]
+}
