@@ -52,3 +52,25 @@ test "a reason counts several unread answers, and a single award" {
     "0 (0–2) Full marks on the 2 unread answers would raise 0 points to 2, but 1 other has more than that already, and there is 1 award.",
   ]
 }
+
+test "whatever its figures, no explanation has four digits without a comma" (
+  status: Status,
+  more: u16,
+) {
+  large = 1000 + Int(more)
+  account = Account {
+    who: 0,
+    standing: :open,
+    status,
+    reach: Reach { low: large, high: 2 * large },
+    unread: each(0, 1, 1000),
+    ahead: large,
+    rivals: large,
+  }
+
+  var digits = 0
+  for c in account.reason(large).chars {
+    digits = if c.is_digit() { digits + 1 } else { 0 }
+    expect digits < 4
+  }
+}
