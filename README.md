@@ -114,7 +114,7 @@ A notice of a correction or a new number of awards uses names only while they're
 - An answer earns its mark times its weight. So of two questions with the same weight, one that's marked out of 10 counts for twice as much as one that's out of 5.
 - A guide is in percent if any weight, or the weights' heading, has a %. It's refused unless all its questions have the same full marks, since the percents wouldn't be their shares of the total. They needn't add up to 100. The word "percent" doesn't count as a %. A competition or a backup that was begun with such a guide keeps its totals.
 - Reading stops for certain winners too. Their totals may be ranges, so the winners aren't ranked. Any skipped answer can be read and marked anyway.
-- An explanation uses the marks as they are now, and not as they were when the applicant left.
+- An explanation uses the marks as they are now, and not as they were when the applicant left. Its numbers have commas, as in 4,000. The download's columns of totals, and a sheet's row numbers, are plain digits.
 - A blank answer is shown for marking like any other.
 - Marks can still be corrected after the names are revealed. The names hide again if that leaves something to read or a tie to settle. Picks from a tie are cleared if anyone's standing, or the number of awards, changes, or if Undo leaves something to read. Undo takes back only marks, so it doesn't restore picks that were cleared.
 - Weights are whole numbers up to 1,000, and full marks go up to 100. A fraction is refused, and never rounded. There have to be fewer awards than applicants. The answers and the guide can't be changed once the reading has begun.

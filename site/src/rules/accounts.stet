@@ -124,17 +124,23 @@ pub fn Account.total(self) -> Text {
 
 pub fn Account.reason(self, awards: Int) -> Text {
   points = @reach.low.with_noun("point", "points")
-  unread = if @unread == 1 { "the unread answer" } else { "the {@unread} unread answers" }
-  prizes = if awards == 1 { "there is 1 award" } else { "there are {awards} awards" }
+  highest = @reach.high.with_commas()
+  unread = if @unread == 1 {
+    "the unread answer"
+  } else {
+    "the {@unread.with_commas()} unread answers"
+  }
+
+  prizes = if awards == 1 { "there is 1 award" } else { "there are {awards.with_commas()} awards" }
   ahead = @ahead.with_noun("other has", "others have")
   rivals = if @rivals == 0 { "Nobody else" } else { "Only {@rivals.with_noun("other", "others")}" }
   match @status {
-    :out if @unread > 0 => "Full marks on {unread} would raise {points} to {@reach.high}, but {ahead} more than that already, and {prizes}."
+    :out if @unread > 0 => "Full marks on {unread} would raise {points} to {highest}, but {ahead} more than that already, and {prizes}."
     :out => "Read in full, for {points}. {ahead} more, and {prizes}."
     :safe if @unread > 0 =>
       "Has {points} even with zero on {unread}. {rivals} can reach that, and {prizes}."
     :safe => "Read in full, for {points}. {rivals} can reach that, and {prizes}."
-    :running if @unread > 0 => "Has {points}, and could reach {@reach.high} with {unread}."
+    :running if @unread > 0 => "Has {points}, and could reach {highest} with {unread}."
     :running => "Read in full, for {points}. The result depends on others' unread answers."
     :tied => "Tied at the cutoff with {points}. The reader decides."
     :picked => "Tied at the cutoff with {points}, and was picked by the reader."

@@ -15,7 +15,7 @@ import ./tie { Tie }
 fn headline(judged: Judging) -> Text {
   (certain, awards) = (judged.winners().size, judged.scores.awards)
   match judged.stage() {
-    :reading | :tie => "{certain} of {awards.with_noun("award", "awards")} decided"
+    :reading | :tie => "{certain.with_commas()} of {awards.with_noun("award", "awards")} decided"
     :decided => if awards == 1 { "The winner" } else { "The {awards} winners" }
   }
 }

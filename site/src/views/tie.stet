@@ -18,7 +18,7 @@ pub view Tie(competition: Competition) {
     <hgroup>
       <h2>"A tie at the cutoff"</h2>
       <p>
-        "{tied.size} applicants have {total.with_noun("point", "points")} each, with {room.with_noun("award", "awards")} left for them. The choice is yours, and you've picked {picked} of {room}."
+        "{tied.size.with_commas()} applicants have {total.with_noun("point", "points")} each, with {room.with_noun("award", "awards")} left for them. The choice is yours, and you've picked {picked.with_commas()} of {room.with_commas()}."
       </p>
     </hgroup>
     <div class="contenders">
