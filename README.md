@@ -119,6 +119,17 @@ A notice of a correction or a new number of awards uses names only while they're
 - Marks can still be corrected after the names are revealed. The names hide again if that leaves something to read or a tie to settle. Picks from a tie are cleared if anyone's standing, or the number of awards, changes, or if Undo leaves something to read. Undo takes back only marks, so it doesn't restore picks that were cleared.
 - Weights are whole numbers up to 1,000, and full marks go up to 100. A fraction is refused, and never rounded. There have to be fewer awards than applicants. The answers and the guide can't be changed once the reading has begun.
 
+## Limits
+
+- Nobody can be withdrawn, so a winner who declines is still listed.
+- A row with only a filled-down cell, such as an unticked checkbox's FALSE, counts as an applicant.
+- A detail can have the heading of one of the results' own columns, such as "Award". The download then has two columns with that heading, and the detail's comes first.
+- The printout has the essays of those in a tie, whether or not they were picked.
+- Opening a file replaces what's in its box, and a new number of awards clears your picks. Neither asks first.
+- Space or an arrow key works the last control that was clicked, so it may undo a mark or switch the order when you meant to scroll.
+- "Weight (percent)" means plain multipliers, since only a % puts a guide in percent.
+- Totals outside explanations have no commas, as in "scored out of 200000".
+
 ## The rules, and what's proved
 
 These are proved for any marks, weights and number of applicants, of the code in site/src/rules and site/src/intake. The proofs don't cover reading the pasted text, blacking out names, saving, or what's drawn and downloaded: see "Where the proofs stop", below.
