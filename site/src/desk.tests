@@ -1,5 +1,5 @@
 import test_tabs { BrowserTab, css, open_tab, wait }
-import ./views/steps { fill_in, five_applicants, read, shown, start }
+import ./views/steps { backup_of, fill_in, five_applicants, read, shown, start, start_button }
 
 with test_tabs
 
@@ -23,14 +23,14 @@ test "a yes erases only the competition that it was asked about" {
 
 test "a second tab can't start over the first, and hears when it's erased" {
   (tab, other) = (fill_in(guide: "Need | 1 | 5"), fill_in(guide: "Plan | 1 | 5"))
-  tab.click("Hide the names and start")
-  expect not other.is_visible("Hide the names and start")
+  tab.click(start_button)
+  expect not other.is_visible(start_button)
   expect shown(tab) is not none and shown(tab) == shown(other)
   ask_to_erase(tab)
   tab.click("Erase")
   wait(1s)
   expect other.value("Scoring guide") == "Plan | 1 | 5"
-  expect other.is_enabled("Hide the names and start")
+  expect other.is_enabled(start_button)
 }
 
 test "saved work that can't be read is pointed out, and isn't saved over" {
@@ -38,7 +38,7 @@ test "saved work that can't be read is pointed out, and isn't saved over" {
   tab.store_file("competitions/old", "not a competition".bytes)
   wait(1s)
   expect tab.has_text(css(".alert"), "Some work that was saved in this browser can't be read.")
-  tab.click("Hide the names and start")
+  tab.click(start_button)
   expect read(tab, at_most: 1).size == 1
   expect tab.stored_file("competitions/old")?.text() == "not a competition"
 }
@@ -104,24 +104,14 @@ test "the reader is told if a mark can't be saved" {
 
 // Two tabs can each begin a competition, if the first one's save is late or has failed.
 fn save_rival(tab: BrowserTab, key: Str, marks: Int = 0, is_sample: Bool = false) {
-  other = open_tab("/", browser: "rival")
-  if is_sample {
-    other.click("Try 200 sample applications")
-  } else {
-    other.paste("Answers", five_applicants)
-    other.paste("Scoring guide", "Plan | 1 | 5")
-    other.type("Awards", "2")
-    other.click("Hide the names and start")
-  }
-
+  other = fill_in(guide: "Plan | 1 | 5", browser: "rival")
+  other.click(if is_sample { "Try 200 sample applications" } else { start_button })
   for _ in 0..marks {
     other.press("1")
     wait(1s)
   }
 
-  other.click("More")
-  other.click("Download a backup")
-  tab.store_file("competitions/{key}", other.downloads()[0].text().bytes)
+  tab.store_file("competitions/{key}", backup_of(other).bytes)
   wait(1s)
 }
 

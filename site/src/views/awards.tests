@@ -1,5 +1,5 @@
 import test_tabs { BrowserTab, css, role }
-import ./steps { download, five_applicants, open_row, read, start }
+import ./steps { download, five_applicants, open_row, read, start, start_one_award }
 
 with test_tabs
 
@@ -151,10 +151,9 @@ test "the results download with every mark, and with names only once they're rev
 }
 
 test "an explanation's numbers all have their commas, and the download's totals have none" {
-  tab = start(
-    answers: "Name,Need,Plan\nAda Lee,Rent 5,Law 1\nBen Osei,Fees 2,Art 1",
+  tab = start_one_award(
+    "Name,Need,Plan\nAda Lee,Rent 5,Law 1\nBen Osei,Fees 2,Art 1",
     guide: "Need | 1000 | 5\nPlan | 400 | 5",
-    awards: 1,
   )
   _ = read(tab)
   for control in ["See the winners", "Reveal the names"] { tab.click(control) }

@@ -1,6 +1,6 @@
 // A name is blacked out on each screen that shows an answer, and is back after the reveal.
 import test_tabs { css, role }
-import ./steps { pick_and_reveal, read, start }
+import ./steps { pick_and_reveal, read, start_one_award }
 
 with test_tabs
 
@@ -12,7 +12,7 @@ fn case(name: Str, written: Str, blind: Str) -> Case { Case { name, written, bli
 fn expect_blind_until_revealed(cases: [Case]) {
   rows = cases.map(it => "{it.name}\t{it.written} 3")
   blind = cases.map(it => "{it.blind} 3").sorted()
-  tab = start(answers: "Name\tNeed\n{rows.join("\n")}", guide: "Need | 3 | 5", awards: 1)
+  tab = start_one_award("Name\tNeed\n{rows.join("\n")}")
   expect read(tab).sorted() == blind
   tab.click(role(:tab, "Marks"))
   expect tab.texts(css(".excerpt")).sorted() == blind

@@ -1,6 +1,8 @@
 // From the pasted sheet to the download: whose details are where, and when they show.
 import test_tabs { BrowserTab, css, open_tab, role, wait }
-import ./steps { backup_of, correct, download, fill_in, open_backup, open_row, read }
+import ./steps {
+  backup_of, correct, download, fill_in_one_award, judge, open_backup, open_row, read, start_button,
+}
 
 with test_tabs
 
@@ -12,18 +14,7 @@ const with_details = """
   ,Cy Park,I need books. 1,"Hill School, North"
   """
 
-fn form(answers: Str = with_details, guide: Str = "Need | 3 | 5") -> BrowserTab {
-  fill_in(answers: answers, guide: guide, awards: 1)
-}
-
 fn summary(tab: BrowserTab) -> List<Text> { tab.texts(css(".review p.muted")) }
-
-fn judge_and_reveal(tab: BrowserTab) {
-  tab.click("Hide the names and start")
-  _ = read(tab)
-  tab.click(role(:tab, "Awards"))
-  tab.click("Reveal the names")
-}
 
 // The download's columns from Name to Award, with bars between them.
 fn letters(tab: BrowserTab) -> List<Text> {
@@ -49,9 +40,9 @@ fn headings(tab: BrowserTab) -> Text { download(tab)[0].join(", ") }
 const plain_headings = "Number, Name, Sheet row, Award, Standing, Lowest total, Highest total, Why, Need, Changed after the names were seen"
 
 test "the form lists the kept columns, and the download has them after the sheet row" {
-  tab = form()
+  tab = fill_in_one_award(with_details)
   expect summary(tab) == ["Names come from: Name. Kept but not scored: Email, School."]
-  judge_and_reveal(tab)
+  _ = judge(tab)
   expect headings(tab)
     == "Number, Name, Sheet row, Email, School, Award, Standing, Lowest total, Highest total, Why, Need, Changed after the names were seen"
   expect letters(tab)[1..] == [
@@ -62,8 +53,8 @@ test "the form lists the kept columns, and the download has them after the sheet
 }
 
 test "an opened applicant has their details, as does the download, after a reload or a backup" {
-  tab = form()
-  judge_and_reveal(tab)
+  tab = fill_in_one_award(with_details)
+  _ = judge(tab)
   before = download(tab)
   var seen = tab
   match each("at once", "reload", "backup") {
@@ -98,8 +89,8 @@ fn expect_no_details(tab: BrowserTab) {
 }
 
 test "no detail shows until the names do, or once they're hidden again" {
-  tab = form()
-  tab.click("Hide the names and start")
+  tab = fill_in_one_award(with_details)
+  tab.click(start_button)
   expect_no_details(tab)
   tab.click(role(:tab, "Read"))
   _ = read(tab)
@@ -111,8 +102,8 @@ test "no detail shows until the names do, or once they're hidden again" {
 }
 
 test "a correction that makes a tie hides the details of the applicant who's open" {
-  tab = form()
-  judge_and_reveal(tab)
+  tab = fill_in_one_award(with_details)
+  _ = judge(tab)
   tab.click(css(".winner"))
   expect tab.is_visible("ada@example.org")
   tab.click("Give 4")
@@ -121,8 +112,8 @@ test "a correction that makes a tie hides the details of the applicant who's ope
 
 test "details aren't on a winner's card, or on any printout" {
   set_time_limit(120s)
-  tab = form()
-  judge_and_reveal(tab)
+  tab = fill_in_one_award(with_details)
+  _ = judge(tab)
   expect tab.texts(css(".winner strong, .winner span, .winner small"))
     == ["Ada Lee", "15 of 15", "Row 2 of the sheet"]
   tab.set_printing(true)
@@ -136,12 +127,10 @@ test "details aren't on a winner's card, or on any printout" {
 
 test "details are above the answers, and long ones wrap, on a phone too" {
   set_time_limit(120s)
-  tab = form(
-    answers: with_details
-      .replace("ada@", "{"ada".repeat(60)}@")
-      .replace("Email", "Email".repeat(20))
+  tab = fill_in_one_award(
+    with_details.replace("ada@", "{"ada".repeat(60)}@").replace("Email", "Email".repeat(20))
   )
-  judge_and_reveal(tab)
+  _ = judge(tab)
   width = each(1280, 360)
   tab.resize(width, 800)
   tab.click(css(".winner"))
@@ -153,38 +142,38 @@ test "details are above the answers, and long ones wrap, on a phone too" {
 }
 
 test "a column that's in the guide is a question, and not a detail" {
-  tab = form(
-    answers: with_details
+  tab = fill_in_one_award(
+    with_details
       .replace("High", "High 1")
       .replace("Academy", "Academy 1")
       .replace("North", "North 1"),
     guide: "Need | 3 | 5\nSchool | 1 | 5",
   )
   expect summary(tab) == ["Names come from: Name. Kept but not scored: Email."]
-  judge_and_reveal(tab)
+  _ = judge(tab)
   expect headings(tab)
     == "Number, Name, Sheet row, Email, Award, Standing, Lowest total, Highest total, Why, Need, School, Changed after the names were seen"
 }
 
 test "two applicants with the same name each have their own row's details" {
-  tab = form(
-    answers: with_details
+  tab = fill_in_one_award(
+    with_details
       .replace("Ben Osei", "Ada Lee")
       .replace("doubled. 5", "doubled. 4")
       .replace("fees. 4", "fees. 5")
   )
-  judge_and_reveal(tab)
+  _ = judge(tab)
   expect letters(tab)[1..3]
     == ["Ada Lee|3|ben@example.org|Oak Academy|yes", "Ada Lee|2|ada@example.org|Lincoln High|no"]
   expect winners_details(tab) == ["Email", "ben@example.org", "School", "Oak Academy"]
 }
 
 test "two columns with one heading both stay, one with none doesn't, and a formula can't run" {
-  tab = form(
-    answers: "Name,Need,,Phone,Phone\nAda Lee,Rent 5,late,555 0101,=1+1\nBen Osei,Fees 4,,,555 0102"
+  tab = fill_in_one_award(
+    "Name,Need,,Phone,Phone\nAda Lee,Rent 5,late,555 0101,=1+1\nBen Osei,Fees 4,,,555 0102"
   )
   expect summary(tab) == ["Names come from: Name. Kept but not scored: Phone, Phone."]
-  judge_and_reveal(tab)
+  _ = judge(tab)
   expect letters(tab) == [
     "Name|Sheet row|Phone|Phone|Award",
     "Ada Lee|2|555 0101|'=1+1|yes",
@@ -195,9 +184,9 @@ test "two columns with one heading both stay, one with none doesn't, and a formu
 }
 
 test "with no other columns, the form says nothing of them, and the download gains none" {
-  tab = form(answers: "Name,Need\nAda Lee,Rent 5\nBen Osei,Fees 4\nCy Park,Books 1")
+  tab = fill_in_one_award("Name,Need\nAda Lee,Rent 5\nBen Osei,Fees 4\nCy Park,Books 1")
   expect summary(tab) == ["Names come from: Name."]
-  judge_and_reveal(tab)
+  _ = judge(tab)
   expect headings(tab) == plain_headings
 }
 

@@ -1,5 +1,5 @@
 import test_tabs { BrowserTab, css }
-import ./steps { download, fill_in, pick_and_reveal, read, start }
+import ./steps { download, fill_in, pick_and_reveal, read, start, start_button, start_one_award }
 
 with test_tabs
 
@@ -17,7 +17,7 @@ const guide = "Need | 3 | 5"
 test "the form points out the rows with the same name, and each is still an applicant" {
   tab = fill_in(answers: six_rows(), guide: guide)
   expect tab.texts(css(".namesakes li")) == ["The same name is on rows 2 and 4."]
-  tab.click("Hide the names and start")
+  tab.click(start_button)
   expect read(tab).size == 6
 }
 
@@ -72,7 +72,7 @@ test "a winner has a note of a namesake who lost, and that namesake has none" {
 }
 
 test "a pick from a tie has the note too" {
-  tab = start(answers: "Name,Need\nAda,Rent 4\nAda,Fees 4", guide: guide, awards: 1)
+  tab = start_one_award("Name,Need\nAda,Rent 4\nAda,Fees 4")
   _ = read(tab)
   tab.click("Settle the tie")
   pick_and_reveal(tab, "Fees")

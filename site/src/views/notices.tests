@@ -1,6 +1,6 @@
 // A notice may name someone only while the names are showing.
 import test_tabs { BrowserTab, css, open_tab, role, wait }
-import ./steps { correct, read, start }
+import ./steps { correct, read, reveal_names, start_one_award }
 
 with test_tabs
 
@@ -8,14 +8,12 @@ const news = "The mark is now 0. Ben Osei is now safe. Ada Lee is now out."
 
 // Ada has won with every Plan skipped, and the names are showing.
 fn revealed() -> BrowserTab {
-  tab = start(
-    answers: "Name,Need,Plan\nAda Lee,Rent 5,Law 1\nBen Osei,Fees 2,Art 1\nCy Park,Books 0,Music 1",
+  tab = start_one_award(
+    "Name,Need,Plan\nAda Lee,Rent 5,Law 1\nBen Osei,Fees 2,Art 1\nCy Park,Books 0,Music 1",
     guide: "Need | 3 | 5\nPlan | 1 | 5",
-    awards: 1,
   )
   _ = read(tab)
-  tab.click(role(:tab, "Awards"))
-  tab.click("Reveal the names")
+  reveal_names(tab)
   tab
 }
 
@@ -74,13 +72,11 @@ fn hide_names(tab: BrowserTab, hiding: Hiding) {
 
 test "however the names come to be hidden, and in whichever tab, no notice names anyone" {
   set_time_limit(120s)
-  tab = start(
-    answers: "Name,Need\nAda Lee,Rent 5\nBen Osei,Fees 4\nCy Park,Books 1\nDev Rao,Bus 1",
-    guide: "Need | 3 | 5",
-    awards: 1,
+  tab = start_one_award(
+    "Name,Need\nAda Lee,Rent 5\nBen Osei,Fees 4\nCy Park,Books 1\nDev Rao,Bus 1"
   )
   _ = read(tab)
-  for control in [role(:tab, "Awards"), "Reveal the names"] { tab.click(control) }
+  reveal_names(tab)
   correct(tab, "Rent", 3)
   set_awards(tab, 2)
   expect tab.texts(css(".toast")).map(text => text.contains("Ada Lee")) == [true, true]

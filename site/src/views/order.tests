@@ -1,5 +1,5 @@
 import test_tabs { BrowserTab, css, open_tab, role, wait }
-import ./steps { backup_of, correct, open_backup, read, shown, start }
+import ./steps { backup_of, correct, open_backup, read, shown, start_one_award }
 
 with test_tabs
 
@@ -22,7 +22,7 @@ fn set_size(tab: BrowserTab, size: Str) {
 }
 
 fn after_the_needs(answers: Str = six) -> BrowserTab {
-  tab = start(answers: answers, guide: three_questions, awards: 1)
+  tab = start_one_award(answers, guide: three_questions)
   tab.click("Leaders first")
   set_size(tab, "2")
   expect heading(tab) == ["Round 1 of 3 · 1 point a mark", "Need"]

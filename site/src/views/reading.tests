@@ -1,5 +1,5 @@
 import test_tabs { css, open_tab, wait }
-import ./steps { read, shown, start }
+import ./steps { read, shown, start, start_one_award }
 
 with test_tabs
 
@@ -68,7 +68,7 @@ test "a mark of two digits is typed, and one that's too high is refused" {
 }
 
 test "a blank answer says so" {
-  tab = start(answers: "Name,Need\nAda,\nBen,", guide: "Need | 1 | 5", awards: 1)
+  tab = start_one_award("Name,Need\nAda,\nBen,", guide: "Need | 1 | 5")
   expect shown(tab) == "This answer was left blank."
 }
 
@@ -98,7 +98,7 @@ test "two tabs that give marks at the same moment end up agreeing" {
 test "on a phone, a long answer keeps the marks in reach, and the next one starts at its top" {
   set_time_limit(120s)
   essay = "Word after word. ".repeat(200)
-  tab = start(answers: "Name,Need\nAda,{essay}\nBen,{essay}", guide: "Need | 1 | 5", awards: 1)
+  tab = start_one_award("Name,Need\nAda,{essay}\nBen,{essay}", guide: "Need | 1 | 5")
   tab.resize(390, 700)
   expect tab.bounding_box("Give 3").y < 650.0
   tab.scroll_by(css("html"), 0, 1500)

@@ -1,6 +1,7 @@
 import test_tabs { BrowserTab, css, open_tab, role, wait }
 import ./steps {
-  backup_of, contender, correct, download, open_backup, pick_and_reveal, read, start, three_marked,
+  backup_of, contender, correct, download, open_backup, pick_and_reveal, read, start_one_award,
+  three_marked,
 }
 
 with test_tabs
@@ -95,10 +96,9 @@ test "gains and losses go by number too, while the names are hidden" {
 }
 
 test "a skipped answer that's read anyway is listed, and so is another award" {
-  tab = start(
-    answers: "Name,Need,Plan\nAda Lee,Rent 5,Law\nBen Osei,Fees 1,Art\nCy Park,Books 0,Maths",
+  tab = start_one_award(
+    "Name,Need,Plan\nAda Lee,Rent 5,Law\nBen Osei,Fees 1,Art\nCy Park,Books 0,Maths",
     guide: "Need | 3 | 5\nPlan | 1 | 5",
-    awards: 1,
   )
   expect read(tab).size == 3
   tab.click("See the winners")

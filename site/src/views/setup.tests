@@ -1,9 +1,7 @@
 import test_tabs { BrowserTab, css, open_tab, wait }
-import ./steps { fill_in, five_applicants, read }
+import ./steps { fill_in, fill_in_one_award, five_applicants, read, start_button }
 
 with test_tabs
-
-const start = "Hide the names and start"
 
 test "the form says how it read the answers and the guide" {
   tab = fill_in()
@@ -13,18 +11,19 @@ test "the form says how it read the answers and the guide" {
     "Need (0 to 5, times 3)",
     "Names come from: Name. Kept but not scored: Email.",
   ]
-  tab.click(start)
-  expect not tab.is_visible(start)
+  tab.click(start_button)
+  expect not tab.is_visible(start_button)
 }
 
 test "a form that's half filled says what comes next, and can draft the guide" {
   tab = open_tab("/")
-  expect tab.is_visible("Paste the answers to begin.") and tab.is_disabled(start)
+  expect tab.is_visible("Paste the answers to begin.") and tab.is_disabled(start_button)
   tab.type("Answers", five_applicants)
-  expect tab.has_text(css(".review"), "Found 5 applicants.") and tab.is_disabled(start)
+  expect tab.has_text(css(".review"), "Found 5 applicants.") and tab.is_disabled(start_button)
   tab.click("Draft it from the headings")
   tab.type("Awards", "")
-  expect tab.has_text(css(".review"), "Enter the number of awards") and tab.is_disabled(start)
+  expect tab.has_text(css(".review"), "Enter the number of awards")
+    and tab.is_disabled(start_button)
   tab.type("Awards", "1")
   expect tab.is_visible("5 applicants for 1 award, scored out of 10.")
 }
@@ -32,7 +31,7 @@ test "a form that's half filled says what comes next, and can draft the guide" {
 test "a mistake says where it is, and stops the start" {
   tab = fill_in(guide: "Need | 0.6 | 5")
   expect tab.has_text(css(".review"), "In the guide: The weight of “Need”")
-    and tab.is_disabled(start)
+    and tab.is_disabled(start_button)
   tab.type("Answers", "Name,Need\nAda,Rent, food")
   expect tab.has_text(css(".review"), "In the answers: Row 2 has 3 cells")
 }
@@ -40,18 +39,20 @@ test "a mistake says where it is, and stops the start" {
 const need_and_plan = "Name,Need,Plan\nAda Lee,Rent 5,Law 0\nBen Osei,Fees 0,Art 5"
 
 test "a guide in percent can't start with different full marks, though plain weights can" {
-  tab = fill_in(answers: need_and_plan, guide: "Need | 60% | 5\nPlan | 40% | 10", awards: 1)
-  expect tab.is_disabled(start) and tab.has_text(css(".review"), "the same full marks throughout")
+  tab = fill_in_one_award(need_and_plan, guide: "Need | 60% | 5\nPlan | 40% | 10")
+  expect tab.is_disabled(start_button)
+    and tab.has_text(css(".review"), "the same full marks throughout")
   tab.type("Scoring guide", "Question | Weight (%) | Out of\nNeed | 60 | 5\nPlan | 40 | 10")
-  expect tab.is_disabled(start) and tab.has_text(css(".review"), "or plain multipliers")
+  expect tab.is_disabled(start_button) and tab.has_text(css(".review"), "or plain multipliers")
   tab.type("Scoring guide", "Need | 60 | 5\nPlan | 40 | 10")
-  expect tab.is_enabled(start) and tab.is_visible("2 applicants for 1 award, scored out of 700.")
+  expect tab.is_enabled(start_button)
+    and tab.is_visible("2 applicants for 1 award, scored out of 700.")
 }
 
 test "full marks for a 60% question beat full marks for a 40% one" {
-  tab = fill_in(answers: need_and_plan, guide: "Need | 60% | 5\nPlan | 40% | 5", awards: 1)
+  tab = fill_in_one_award(need_and_plan, guide: "Need | 60% | 5\nPlan | 40% | 5")
   expect tab.is_visible("2 applicants for 1 award, scored out of 500.")
-  tab.click(start)
+  tab.click(start_button)
   expect read(tab).sorted() == ["Fees 0", "Rent 5"]
   for control in ["See the winners", "Reveal the names"] { tab.click(control) }
   expect tab.texts(css(".winner strong, .points")) == ["Ada Lee", "300–500 of 500"]
@@ -64,7 +65,7 @@ test "the form starts at whole rounds and 20, and refuses any size but a whole o
   for size in ["0", "1", "101", "100", "2.5", ""] {
     tab.type("Batch size", size)
     is_refused = size is not "1" | "100"
-    expect tab.is_disabled(start) == is_refused
+    expect tab.is_disabled(start_button) == is_refused
     expect tab.has_text(css(".order"), "a whole number from 1 to 100") == is_refused
   }
 }
@@ -76,7 +77,7 @@ test "the form's order and size outlast a look at the sample, and are used just 
   tab.click("Try 200 sample applications")
   expect tab.is_checked("Whole rounds")
   erase(tab)
-  tab.click(start)
+  tab.click(start_button)
   _ = read(tab, at_most: 5)
   expect tab.is_checked("Leaders first")
     and tab.is_visible("2 left in this batch · 2 points a mark")
@@ -91,7 +92,7 @@ test "Enter changes nothing on any control of the form until the start button, w
   before = tab.texts(css(".setup"))
   tab.focus("Answers")
   var tried = 0
-  while not tab.is_focused(start) {
+  while not tab.is_focused(start_button) {
     tab.press("enter")
     expect tab.texts(css(".setup")) == before and tab.is_checked("Name")
     tab.press("tab")
@@ -157,7 +158,7 @@ test "however the form goes, what was entered comes back or the reader was asked
 
 test "once it's started, the form keeps no names, and nothing is asked on leaving" {
   tab = fill_in()
-  tab.click(start)
+  tab.click(start_button)
   erase(tab)
   wait(1s)
   expect entries(tab) == ["", "", "10"]

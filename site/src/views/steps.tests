@@ -1,4 +1,5 @@
-// What the page tests share: a small competition, and the steps that a reader takes in it.
+// What the page tests share: a small competition, and the steps that a reader takes in it. A step
+// that two files need belongs here.
 import csv
 import test_tabs { BrowserTab, css, open_tab, role, wait }
 
@@ -15,12 +16,17 @@ pub const five_applicants = """
 // Need is worth 15 points, and so is read before Plan, which is worth 4.
 pub const two_questions = "Plan | 2 | 2\nNeed | 3 | 5 | A real gap"
 
+const one_question = "Need | 3 | 5"
+
+pub const start_button = "Hide the names and start"
+
 pub fn fill_in(
   answers: Str = five_applicants,
   guide: Str = two_questions,
   awards: Int = 2,
+  browser: Str = "tab",
 ) -> BrowserTab {
-  tab = open_tab("/")
+  tab = open_tab("/", browser: browser)
   tab.paste("Answers", answers)
   tab.paste("Scoring guide", guide)
   tab.type("Awards", "{awards}")
@@ -33,8 +39,16 @@ pub fn start(
   awards: Int = 2,
 ) -> BrowserTab {
   tab = fill_in(answers: answers, guide: guide, awards: awards)
-  tab.click("Hide the names and start")
+  tab.click(start_button)
   tab
+}
+
+pub fn fill_in_one_award(answers: Str, guide: Str = one_question) -> BrowserTab {
+  fill_in(answers: answers, guide: guide, awards: 1)
+}
+
+pub fn start_one_award(answers: Str, guide: Str = one_question) -> BrowserTab {
+  start(answers: answers, guide: guide, awards: 1)
 }
 
 // The answer that's waiting for a mark, if any is.
@@ -52,6 +66,19 @@ pub fn read(tab: BrowserTab, at_most: Int = 99) -> List<Text> {
   seen
 }
 
+pub fn reveal_names(tab: BrowserTab) {
+  tab.click(role(:tab, "Awards"))
+  tab.click("Reveal the names")
+}
+
+// Goes from a form that's filled in to the winners' names, and returns the answers that were read.
+pub fn judge(tab: BrowserTab) -> List<Text> {
+  tab.click(start_button)
+  seen = read(tab)
+  reveal_names(tab)
+  seen
+}
+
 // Opens the applicant in this row of the table, counting from 0, and returns what they're called.
 pub fn open_row(tab: BrowserTab, row: Size) -> Text {
   tab.click(role(:tab, "Applicants"))
@@ -60,6 +87,7 @@ pub fn open_row(tab: BrowserTab, row: Size) -> Text {
   name
 }
 
+// The rows of the results, with the headings first.
 pub fn download(tab: BrowserTab) -> List<List<Text>> {
   tab.click("Download the results")
   csv.rows(tab.downloads().last()?.text() else "", ',')
@@ -81,11 +109,7 @@ pub fn backup_of(tab: BrowserTab) -> Text {
 // Ada, Ben and Cy wrote "Rent", "Fees" and "Books", and are given these marks for one award. It
 // ends under Awards.
 pub fn three_marked(ada: Int, ben: Int, cy: Int) -> BrowserTab {
-  tab = start(
-    answers: "Name,Need\nAda Lee,Rent {ada}\nBen Osei,Fees {ben}\nCy Park,Books {cy}",
-    guide: "Need | 3 | 5",
-    awards: 1,
-  )
+  tab = start_one_award("Name,Need\nAda Lee,Rent {ada}\nBen Osei,Fees {ben}\nCy Park,Books {cy}")
   _ = read(tab)
   tab.click(role(:tab, "Awards"))
   tab
