@@ -1,5 +1,5 @@
 import test_tabs { css, open_tab }
-import ./views/steps { backup_of, open_backup, read, shown, start }
+import ./views/steps { backup_of, choose_erase, open_backup, read, shown, start }
 
 with test_tabs
 
@@ -20,8 +20,7 @@ test "erasing asks first, and then lasts" {
   tab.click("Marks")
   for choice in ["Cancel", "Erase"] {
     expect tab.is_visible("Your marks")
-    tab.click("More")
-    tab.click("Erase and start over")
+    choose_erase(tab)
     tab.click(choice)
   }
 

@@ -1,19 +1,16 @@
 import test_tabs { BrowserTab, css, open_tab, wait }
-import ./views/steps { backup_of, fill_in, five_applicants, read, shown, start, start_button }
+import ./views/steps {
+  backup_of, choose_erase, erase_competition, fill_in, five_applicants, read, shown, start,
+  start_button,
+}
 
 with test_tabs
 
-fn ask_to_erase(tab: BrowserTab) {
-  tab.click("More")
-  tab.click("Erase and start over")
-}
-
 test "a yes erases only the competition that it was asked about" {
   tab = start()
-  ask_to_erase(tab)
+  choose_erase(tab)
   other = open_tab("/")
-  ask_to_erase(other)
-  other.click("Erase")
+  erase_competition(other)
   other.click("Try 200 sample applications")
   wait(1s)
   tab.click("Erase")
@@ -26,8 +23,7 @@ test "a second tab can't start over the first, and hears when it's erased" {
   tab.click(start_button)
   expect not other.is_visible(start_button)
   expect shown(tab) is not none and shown(tab) == shown(other)
-  ask_to_erase(tab)
-  tab.click("Erase")
+  erase_competition(tab)
   wait(1s)
   expect other.value("Scoring guide") == "Plan | 1 | 5"
   expect other.is_enabled(start_button)
@@ -75,8 +71,7 @@ test "unreadable work is erased only after a yes, and the form stays as it was" 
 test "erasing a competition leaves unreadable work alone" {
   tab = start()
   save_unreadable(tab)
-  ask_to_erase(tab)
-  tab.click("Erase")
+  erase_competition(tab)
   expect unreadable_left(tab) == 2 and tab.is_visible(erase_button)
 }
 
@@ -129,7 +124,6 @@ test "of two saved competitions, the one with more of the reader's work shows, a
   save_rival(tab, each("0", "z"), marks: marks, is_sample: is_sample)
   is_ahead = is_sample or marks < 2
   expect tab.is_visible("1. Need") == is_ahead
-  ask_to_erase(tab)
-  tab.click("Erase")
+  erase_competition(tab)
   expect shown(tab) is not none and tab.is_visible("1. Need") != is_ahead
 }

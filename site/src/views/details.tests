@@ -1,7 +1,8 @@
 // From the pasted sheet to the download: whose details are where, and when they show.
 import test_tabs { BrowserTab, css, open_tab, role, wait }
 import ./steps {
-  backup_of, correct, download, fill_in_one_award, judge, open_backup, open_row, read, start_button,
+  Detour, correct, download, fill_in_one_award, judge, open_backup, open_row, read, start_button,
+  take_detour,
 }
 
 with test_tabs
@@ -56,16 +57,8 @@ test "an opened applicant has their details, as does the download, after a reloa
   tab = fill_in_one_award(with_details)
   _ = judge(tab)
   before = download(tab)
-  var seen = tab
-  match each("at once", "reload", "backup") {
-    "reload" => {
-      wait(1s)
-      tab.reload()
-    }
-    "backup" => seen = open_backup(backup_of(tab))
-    else => {}
-  }
-
+  wait(1s)
+  seen = take_detour(tab, each(Detour.all))
   seen.click(role(:tab, "Awards"))
   expect download(seen) == before
   expect winners_details(seen) == ["Email", "ada@example.org", "School", "Lincoln High"]

@@ -1,6 +1,6 @@
 // A notice may name someone only while the names are showing.
 import test_tabs { BrowserTab, css, open_tab, role, wait }
-import ./steps { correct, read, reveal_names, start_one_award }
+import ./steps { correct, erase_competition, read, reveal_names, set_awards, start_one_award }
 
 with test_tabs
 
@@ -49,12 +49,6 @@ test "while the names show, the latest three notices stay for their eight second
   expect tab.count(css(".toast")) == 0
 }
 
-fn set_awards(tab: BrowserTab, count: Int) {
-  for control in ["More", "Change the number of awards"] { tab.click(control) }
-  tab.type("Number of awards", "{count}")
-  tab.click("Save")
-}
-
 type Hiding = button | correction | undo | awards | erasing
 
 fn hide_names(tab: BrowserTab, hiding: Hiding) {
@@ -66,7 +60,7 @@ fn hide_names(tab: BrowserTab, hiding: Hiding) {
       for _ in 0..2 { tab.press("z") }
     }
     :awards => set_awards(tab, 3)
-    :erasing => for control in ["More", "Erase and start over", "Erase"] { tab.click(control) }
+    :erasing => erase_competition(tab)
   }
 }
 

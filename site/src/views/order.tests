@@ -1,5 +1,7 @@
 import test_tabs { BrowserTab, css, open_tab, role, wait }
-import ./steps { backup_of, correct, open_backup, read, shown, start_one_award }
+import ./steps {
+  Detour, backup_of, correct, open_backup, read, shown, start_one_award, take_detour,
+}
 
 with test_tabs
 
@@ -101,9 +103,7 @@ test "a new leader waits for a later batch, even after a reload or in a backup" 
   other_plan = shown(first) else panic("the batch has two")
   correct(first, "Need F", 5)
   first.click(role(:tab, "Read"))
-  way = each("stay", "reload", "backup")
-  if way == "reload" { first.reload() }
-  tab = if way == "backup" { open_backup(backup_of(first)) } else { first }
+  tab = take_detour(first, each(Detour.all))
   expect tab.is_checked("Leaders first") and tab.value("Batch size") == "2"
   expect heading(tab) == batch_heading("Plan", 1) and read(tab, at_most: 1) == [other_plan]
   expect_services_of_ada_and_ben(tab)

@@ -1,5 +1,5 @@
 import test_tabs { css, open_tab, wait }
-import ./steps { read, shown, start, start_one_award }
+import ./steps { open_award_count, read, shown, start, start_one_award }
 
 with test_tabs
 
@@ -162,8 +162,7 @@ test "Ctrl+Z in the mark's field, and Z in a dialog, leave the last mark alone" 
   tab.click("Give 10")
   tab.type("Mark out of 10", "7")
   tab.press("control+z")
-  tab.click("More")
-  tab.click("Change the number of awards")
+  open_award_count(tab)
   tab.press_in("Number of awards", "z")
   tab.click("Cancel")
   expect tab.is_visible("Undo the 10")

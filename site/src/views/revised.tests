@@ -1,7 +1,7 @@
 import test_tabs { BrowserTab, css, open_tab, role, wait }
 import ./steps {
-  backup_of, contender, correct, download, open_backup, pick_and_reveal, read, start_one_award,
-  three_marked,
+  Detour, contender, correct, download, open_backup, pick, pick_and_reveal, read, set_awards,
+  start_one_award, take_detour, three_marked,
 }
 
 with test_tabs
@@ -25,7 +25,7 @@ fn downloaded(tab: BrowserTab) -> List<Text> {
 test "a pick that's moved after the reveal is listed, in print, after a reload and in a backup" {
   set_time_limit(120s)
   tab = three_marked(4, 4, 1)
-  tab.click("Pick {contender(tab, "Fees")}")
+  pick(tab, "Fees")
   tab.click("Unpick {contender(tab, "Fees")}")
   pick_and_reveal(tab, "Rent")
   expect listed(tab) == [] and downloaded(tab) == ["Ada Lee: ", "Ben Osei: ", "Cy Park: "]
@@ -33,24 +33,14 @@ test "a pick that's moved after the reveal is listed, in print, after a reload a
   tab.click("Unpick Ada Lee")
   expect listed(tab) == []
   pick_and_reveal(tab, "Fees")
-  var seen = tab
-  way = each("screen", "print", "reload", "backup")
-  match way {
-    "print" => tab.set_printing(true)
-    "reload" => {
-      wait(1s)
-      tab.reload()
-      tab.click("See the winners")
-    }
-    "backup" => {
-      seen = open_backup(backup_of(tab))
-      seen.click("See the winners")
-    }
-    else => {}
+  wait(1s)
+  seen = take_detour(tab, each(Detour.all))
+  seen.click(role(:tab, "Awards"))
+  for is_printing in [true, false] {
+    seen.set_printing(is_printing)
+    expect listed(seen) == ["Ben Osei (row 3): Gained an award", "Ada Lee (row 2): Lost an award"]
   }
 
-  expect listed(seen) == ["Ben Osei (row 3): Gained an award", "Ada Lee (row 2): Lost an award"]
-  if way == "print" { tab.set_printing(false) }
   expect downloaded(seen) == ["Ben Osei: Gained an award", "Ada Lee: Lost an award", "Cy Park: "]
 }
 
@@ -109,10 +99,7 @@ test "a skipped answer that's read anyway is listed, and so is another award" {
   tab.click("Close")
   expect listed(tab) == ["Ben Osei (row 3): Plan, from unread to 3"]
 
-  tab.click("More")
-  tab.click("Change the number of awards")
-  tab.type("Number of awards", "2")
-  tab.click("Save")
+  set_awards(tab, 2)
   expect tab.texts(css(".winner strong, .points"))
     == ["Ada Lee", "15–20 of 20", "Ben Osei", "6 of 20"]
   expect listed(tab) == [

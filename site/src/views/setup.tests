@@ -1,5 +1,7 @@
 import test_tabs { BrowserTab, css, open_tab, wait }
-import ./steps { fill_in, fill_in_one_award, five_applicants, read, start_button }
+import ./steps {
+  erase_competition, fill_in, fill_in_one_award, five_applicants, read, start_button,
+}
 
 with test_tabs
 
@@ -76,12 +78,12 @@ test "the form's order and size outlast a look at the sample, and are used just 
   tab.type("Batch size", "2")
   tab.click("Try 200 sample applications")
   expect tab.is_checked("Whole rounds")
-  erase(tab)
+  erase_competition(tab)
   tab.click(start_button)
   _ = read(tab, at_most: 5)
   expect tab.is_checked("Leaders first")
     and tab.is_visible("2 left in this batch · 2 points a mark")
-  erase(tab)
+  erase_competition(tab)
   expect tab.is_checked("Whole rounds") and tab.value("Batch size") == "20"
 }
 
@@ -123,12 +125,8 @@ test "Paste your own goes to the box for the answers" {
 test "a look at the sample doesn't lose the guide that was being written" {
   tab = fill_in(guide: "Need | 3 | 5 | An hour's thought")
   tab.click("Try 200 sample applications")
-  erase(tab)
+  erase_competition(tab)
   expect tab.value("Scoring guide") == "Need | 3 | 5 | An hour's thought"
-}
-
-fn erase(tab: BrowserTab) {
-  for control in ["More", "Erase and start over", "Erase"] { tab.click(control) }
 }
 
 fn entries(tab: BrowserTab) -> List<Text> {
@@ -149,7 +147,7 @@ test "however the form goes, what was entered comes back or the reader was asked
     starter = if departure == :sample { tab } else { open_tab("/") }
     starter.click("Try 200 sample applications")
     wait(1s)
-    erase(starter)
+    erase_competition(starter)
     wait(1s)
   }
 
@@ -159,7 +157,7 @@ test "however the form goes, what was entered comes back or the reader was asked
 test "once it's started, the form keeps no names, and nothing is asked on leaving" {
   tab = fill_in()
   tab.click(start_button)
-  erase(tab)
+  erase_competition(tab)
   wait(1s)
   expect entries(tab) == ["", "", "10"]
   tab.reload()

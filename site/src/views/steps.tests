@@ -100,10 +100,43 @@ pub fn open_backup(text: Str) -> BrowserTab {
   tab
 }
 
-pub fn backup_of(tab: BrowserTab) -> Text {
+fn choose_from_menu(tab: BrowserTab, item: Str) {
   tab.click("More")
-  tab.click("Download a backup")
+  tab.click(item)
+}
+
+pub fn backup_of(tab: BrowserTab) -> Text {
+  choose_from_menu(tab, "Download a backup")
   tab.downloads().last()?.text() else ""
+}
+
+// The ways in which a reader can come back to a competition, which should all find it as it was.
+pub type Detour = stay | reload | backup
+
+// Returns the tab in which the competition carries on.
+pub fn take_detour(tab: BrowserTab, detour: Detour) -> BrowserTab {
+  if detour == :reload { tab.reload() }
+  if detour == :backup { open_backup(backup_of(tab)) } else { tab }
+}
+
+// This leaves the page asking whether the reader is sure.
+pub fn choose_erase(tab: BrowserTab) { choose_from_menu(tab, "Erase and start over") }
+
+pub fn erase_competition(tab: BrowserTab) {
+  choose_erase(tab)
+  tab.click("Erase")
+}
+
+pub fn open_award_count(tab: BrowserTab) { choose_from_menu(tab, "Change the number of awards") }
+
+pub fn save_award_count(tab: BrowserTab, count: Int) {
+  tab.type("Number of awards", "{count}")
+  tab.click("Save")
+}
+
+pub fn set_awards(tab: BrowserTab, count: Int) {
+  open_award_count(tab)
+  save_award_count(tab, count)
 }
 
 // Ada, Ben and Cy wrote "Rent", "Fees" and "Books", and are given these marks for one award. It
@@ -121,8 +154,10 @@ pub fn contender(tab: BrowserTab, word: Str) -> Text {
   tab.texts(css(".contender h3"))[at else panic("nobody in the tie wrote that")]
 }
 
+pub fn pick(tab: BrowserTab, word: Str) { tab.click("Pick {contender(tab, word)}") }
+
 pub fn pick_and_reveal(tab: BrowserTab, word: Str) {
-  tab.click("Pick {contender(tab, word)}")
+  pick(tab, word)
   tab.click("Reveal the names")
 }
 
