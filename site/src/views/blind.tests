@@ -74,3 +74,12 @@ test "a longer word, a contraction, a lone word in lower case and a lone initial
   ]
   expect_blind_until_revealed(cases.map(((name, written)) => case(name, written, written)))
 }
+
+test "a name is hidden where its letters meet by chance, and missed where README.md says it is" {
+  expect_blind_until_revealed([
+    case("A. Long", "I came a long way.", "I came [hidden] way."),
+    case("王 小 明", "我是小明。明天见。", "我是[hidden]。明天见。"),
+    case("Sean O'Brien", "Ask O'Brien, not o'brien.", "Ask [hidden], not o'brien."),
+    case("Ada Lee", "See adaleeart.com or the Lees.", "See adaleeart.com or the Lees."),
+  ])
+}

@@ -1,8 +1,8 @@
 // From the pasted sheet to the download: whose details are where, and when they show.
 import test_tabs { BrowserTab, css, open_tab, role, wait }
 import ./steps {
-  Detour, correct, download, fill_in_one_award, judge, open_backup, open_row, read, start_button,
-  take_detour,
+  Detour, correct, download, fill_in_one_award, give_marks, judge, open_backup, open_row, read,
+  reveal_names, start_button, start_one_award, take_detour,
 }
 
 with test_tabs
@@ -174,6 +174,29 @@ test "two columns with one heading both stay, one with none doesn't, and a formu
   ]
   expect not download(tab).any(row => row.has("late"))
   expect winners_details(tab) == ["Phone", "555 0101", "Phone", "=1+1"]
+}
+
+test "a detail can have the heading of one of the results' own columns, and comes before it" {
+  tab = start_one_award("Name,Need,Award\nAda Lee,Rent,no\nBen Osei,Fees,yes")
+  give_marks(tab, [("Rent", 5), ("Fees", 1)])
+  reveal_names(tab)
+  expect download(tab).map(row => row[1..5].join("|"))
+    == ["Name|Sheet row|Award|Award", "Ada Lee|2|no|yes", "Ben Osei|3|yes|no"]
+}
+
+test "a row with only a filled-down cell is an applicant, who can win" {
+  tab = fill_in_one_award(
+    "Name;Need;Checked\nAda Lee;Rent, food;TRUE\nBen Osei;Fees, books;FALSE\n;;FALSE"
+  )
+  expect tab.is_visible("3 applicants for 1 award, scored out of 15.")
+  expect summary(tab) == ["Names come from: Name. Kept but not scored: Checked."]
+  tab.click(start_button)
+  give_marks(tab, [("Rent, food", 4), ("Fees, books", 3), ("This answer was left blank.", 5)])
+  tab.click(role(:tab, "Marks"))
+  expect tab.texts(css(".excerpt")).sorted() == ["(blank)", "Fees, books", "Rent, food"]
+  reveal_names(tab)
+  expect tab.texts(css(".winner strong")) == ["No name (row 4)"]
+  expect letters(tab)[..2] == ["Name|Sheet row|Checked|Award", "|4|FALSE|yes"]
 }
 
 test "with no other columns, the form says nothing of them, and the download gains none" {

@@ -49,6 +49,20 @@ test "while the names show, the latest three notices stay for their eight second
   expect tab.count(css(".toast")) == 0
 }
 
+test "a notice has an OK button only while the names show, and that changes nothing else" {
+  tab = start_one_award("Name,Need\nAda Lee,Rent 5\nBen,Fees 3\nCy,Books 3\nDev,Bus 3\nEva,Food 3")
+  _ = read(tab)
+  reveal_names(tab)
+  correct(tab, "Rent", 4)
+  expect tab.is_visible("The mark is now 4. Nobody's standing has changed.")
+  tab.click("OK")
+  expect tab.count(css(".toast")) == 0 and tab.texts(css(".winner strong")) == ["Ada Lee"]
+
+  set_awards(tab, 2)
+  expect tab.is_visible("The number of awards is now 2. 4 applicants are back in the running.")
+  expect names_on(tab).is_empty() and not tab.is_visible("OK")
+}
+
 type Hiding = button | correction | undo | awards | erasing
 
 fn hide_names(tab: BrowserTab, hiding: Hiding) {

@@ -1,6 +1,6 @@
 import test_tabs { BrowserTab, css, open_tab, wait }
 import ./steps {
-  erase_competition, fill_in, fill_in_one_award, five_applicants, read, start_button,
+  erase_competition, fill_in, fill_in_one_award, five_applicants, read, shown, start_button,
 }
 
 with test_tabs
@@ -49,6 +49,27 @@ test "a guide in percent can't start with different full marks, though plain wei
   tab.type("Scoring guide", "Need | 60 | 5\nPlan | 40 | 10")
   expect tab.is_enabled(start_button)
     and tab.is_visible("2 applicants for 1 award, scored out of 700.")
+}
+
+test "the word percent isn't a %, the weights can come last, and the form's total has no commas" {
+  (guide, most) = each(
+    ("Question | Weight (percent) | Out of\nNeed | 60 | 5\nPlan | 40 | 10", "700"),
+    ("Question | Out of | Weight\nNeed | 5 | 60%\nPlan | 5 | 40%", "500"),
+    ("Need | 1000 | 100\nPlan | 1000 | 100", "200000"),
+  )
+  tab = fill_in_one_award(need_and_plan, guide: guide)
+  expect tab.is_visible("2 applicants for 1 award, scored out of {most}.")
+  tab.click(start_button)
+  expect shown(tab) is not none
+}
+
+test "a weight with a wide percent sign is refused, and a row's fault comes before the percents'" {
+  (guide, refusal) = each(
+    ("Need | 60％ | 5\nPlan | 40％ | 5", "The weight of “Need” has to be a whole number"),
+    ("Need | 60% | 5\nPlan | 40% | 10\nneed | 1 | 5", "“need” is in the guide twice."),
+  )
+  tab = fill_in_one_award(need_and_plan, guide: guide)
+  expect tab.has_text(css(".review"), refusal) and tab.is_disabled(start_button)
 }
 
 test "full marks for a 60% question beat full marks for a 40% one" {

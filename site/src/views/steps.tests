@@ -66,6 +66,15 @@ pub fn read(tab: BrowserTab, at_most: Int = 99) -> List<Text> {
   seen
 }
 
+// This is for answers that don't end with their marks. It expects to be shown each of them once.
+pub fn give_marks(tab: BrowserTab, marks: [(Text, Int)]) {
+  for _ in marks {
+    (_, mark) = marks.first_where(it => shown(tab) == it.0) else panic("this answer has no mark")
+    tab.click("Give {mark}")
+    wait(1s)
+  }
+}
+
 pub fn reveal_names(tab: BrowserTab) {
   tab.click(role(:tab, "Awards"))
   tab.click("Reveal the names")
