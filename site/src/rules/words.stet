@@ -1,4 +1,4 @@
-// Cuts a text into words, so that a name can be looked for in it.
+// Cuts a text into words, and tells what's between them, so that a name can be looked for in it.
 import text_search
 import unicode { Script }
 
@@ -64,12 +64,35 @@ pub fn script(c: Char) -> Script? {
     :common => match c {
       '〆'..='ー' | 'ｰ'..='ﾟ' => unspaced
       'ـ' => Script.arabic
-      // Unicode counts these apostrophes, and this emoji, as letters.
-      'ʹ'..='ʿ' | 'ℹ' => none
-      else => Script.common
+      // Unicode counts this emoji as a letter.
+      'ℹ' => none
+      else => if is_letter_apostrophe(c) { none } else { Script.common }
     }
     other => other
   }
+}
+
+// Unicode counts these apostrophes as letters.
+pub fn is_letter_apostrophe(c: Char) -> Bool { c is 'ʹ'..='ʿ' }
+
+pub fn is_apostrophe(c: Char) -> Bool {
+  c is '\'' | '‘' | '’' | '`' | '´' | '′' | '＇' or is_letter_apostrophe(c)
+}
+
+pub fn is_space_or_hyphen(c: Char) -> Bool {
+  c is '-' | '‐' | '‑' or unicode.category(c) == :space_separator
+}
+
+pub fn key_of(run: [Word]) -> Text { run.map(word => word.key).join("") }
+
+pub fn gap(text: Str, before: Word, after: Word) -> Str { text[before.end()..after.start] }
+
+// Words with just this between them are written as one, as in O'Brien.
+pub fn is_joint(between: Str) -> Bool {
+  between != " "
+    and (between.strip_suffix(" ") else between).chars.all(
+      c => is_apostrophe(c) or unicode.is_default_ignorable(c)
+    )
 }
 
 pub fn starts_with(text: Str, is_wanted: fn(Char) -> Bool) -> Bool {
