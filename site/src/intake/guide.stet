@@ -1,17 +1,19 @@
 // Reads a scoring guide. Each row has a question, its weight, its full marks and what to look for.
 import csv
 import ../rules/scores { FullMarks, Scale, Weight }
+import ./percent
 import ./sheet { Problem, Row }
 
 pub data Criterion { title: Text, scale: Scale, guidance: Text }
 
 pub fn read(text: Str) -> List<Criterion> fails Problem {
-  between = separator(text)
+  between = best_separator(text)
   from_rows(sheet.split(text, between), between == ',')
 }
 
-// A stray line can mislead the usual guess, so another separator wins if it reads further down.
-fn separator(text: Str) -> csv.Separator {
+// A stray line can mislead the guess that's made for any sheet, so another separator wins if it
+// reads further down.
+fn best_separator(text: Str) -> csv.Separator {
   choices: List<csv.Separator> = [sheet.separator(text), '|', '\t', ',', ';']
   choices.max_by(between => sound_rows_on_top(text, between)) else panic("there are choices")
 }
@@ -22,7 +24,7 @@ fn sound_rows_on_top(text: Str, between: csv.Separator) -> Size {
 }
 
 fn is_number_or_heading(cell: Str) -> Bool {
-  cell.replace("%", "").trim().to_float() is not none or meaning(cell) != :unknown
+  percent.without_signs(cell).to_float() is not none or meaning(cell) != :unknown
 }
 
 fn from_rows(rows: [Row], is_split_at_commas: Bool) -> List<Criterion> fails Problem {
@@ -38,53 +40,26 @@ fn from_rows(rows: [Row], is_split_at_commas: Bool) -> List<Criterion> fails Pro
     }
   }
 
-  var questions: List<Row> = rows
-  var is_weight_first = true
-  if rows.first() is some(first) and has_words_for_numbers(first) {
-    is_weight_first = match (meaning(first.cell(1)), meaning(first.cell(2))) {
-      (:weight, :full_marks) => true
-      (:full_marks, :weight) => false
-      else => fail Problem {
-        message: "Row {first.number} has to be a question, as in “Need | 3 | 5”, or a header that begins “Question | Weight | Out of”.",
-      }
-    }
-
-    _ = questions.remove(0)
-  }
-
-  if not (1 <= questions.size <= scores.max_questions) {
-    fail Problem { message: "The guide needs from 1 to {scores.max_questions} questions." }
-  }
-
-  var criteria = List<Criterion>()
-  for edit row in questions {
-    if row.cells.size < 3 or row.cell(0).is_empty() {
-      fail Problem {
-        message: "Row {row.number} needs a question, a weight and its full marks, as in “Need | 3 | 5”.",
-      }
-    }
-
-    if criteria.any(other => sheet.is_same_heading(other.title, row.cell(0))) {
-      fail Problem { message: "“{row.cell(0)}” is in the guide twice." }
-    }
-
-    if not is_weight_first { row.cells.swap(1, 2) }
-    criteria.push(read_criterion(row, is_split_at_commas))
-  }
-
-  weight_column = if is_weight_first { 1 } else { 2 }
-  if rows.any(row => has_percent_sign(row.cell(weight_column))) { check_same_full_marks(criteria) }
+  layout = layout_of(rows)
+  questions = if layout.has_header { rows[1..] } else { rows }
+  criteria = read_criteria(questions, layout, is_split_at_commas)
+  if rows.any(row => percent.has_sign(row.cell(layout.weight))) { check_same_full_marks(criteria) }
   criteria
 }
 
-// The second is the sign that Chinese and Japanese keyboards type.
-fn has_percent_sign(cell: Str) -> Bool { cell.has('%') or cell.contains("％") }
+// `weight` and `full_marks` are the columns that hold those numbers.
+data Layout { has_header: Bool, weight: Size, full_marks: Size }
 
-fn check_same_full_marks(criteria: [Criterion]) fails Problem {
-  least = criteria.min_by(it => it.scale.full_marks) else return
-  if criteria.first_where(it => it.scale.full_marks > least.scale.full_marks) is some(more) {
-    fail Problem {
-      message: "The weights are in percent, but “{least.title}” is out of {least.scale.full_marks} and “{more.title}” is out of {more.scale.full_marks}. An answer earns its mark times its weight, so “{more.title}” would count for more than its percent. Use the same full marks throughout, or plain multipliers with no %.",
+fn layout_of(rows: [Row]) -> Layout fails Problem {
+  if rows.is_empty() or not has_words_for_numbers(rows[0]) {
+    return Layout { has_header: false, weight: 1, full_marks: 2 }
+  }
+
+  match (meaning(rows[0].cell(1)), meaning(rows[0].cell(2))) {
+    (:weight, :full_marks) => Layout { has_header: true, weight: 1, full_marks: 2 }
+    (:full_marks, :weight) => Layout { has_header: true, weight: 2, full_marks: 1 }
+    else => fail Problem {
+      message: "Row {rows[0].number} has to be a question, as in “Need | 3 | 5”, or a header that begins “Question | Weight | Out of”.",
     }
   }
 }
@@ -102,7 +77,7 @@ type Meaning = weight | full_marks | unknown
 // A guess could drop a question or swap its numbers, so a heading has to be one of these. A note in
 // brackets or a percent sign may follow it.
 fn meaning(heading: Str) -> Meaning {
-  match heading.cut('(').0.replace("%", "").trim().lower_ascii() {
+  match percent.without_signs(heading.cut('(').0).lower_ascii() {
     "weight" | "weights" | "weighting" | "multiplier" => :weight
     "out of" | "full marks" | "marks" | "points" | "score" => :full_marks
     "max" | "maximum" | "max marks" | "max points" | "max score" => :full_marks
@@ -110,13 +85,37 @@ fn meaning(heading: Str) -> Meaning {
   }
 }
 
-fn read_criterion(row: Row, is_split_at_commas: Bool) -> Criterion fails Problem {
+fn read_criteria(questions: [Row], layout: Layout, is_split_at_commas: Bool) -> List<Criterion>
+    fails Problem {
+  if not (1 <= questions.size <= scores.max_questions) {
+    fail Problem { message: "The guide needs from 1 to {scores.max_questions} questions." }
+  }
+
+  var criteria = List<Criterion>()
+  for row in questions {
+    if row.cells.size < 3 or row.cell(0).is_empty() {
+      fail Problem {
+        message: "Row {row.number} needs a question, a weight and its full marks, as in “Need | 3 | 5”.",
+      }
+    }
+
+    if criteria.any(other => sheet.is_same_heading(other.title, row.cell(0))) {
+      fail Problem { message: "“{row.cell(0)}” is in the guide twice." }
+    }
+
+    criteria.push(read_criterion(row, layout, is_split_at_commas))
+  }
+
+  criteria
+}
+
+fn read_criterion(row: Row, layout: Layout, is_split_at_commas: Bool) -> Criterion fails Problem {
   title = row.cell(0)
-  weight = read_weight(row.cell(1)) else fail Problem {
+  weight = read_weight(row.cell(layout.weight)) else fail Problem {
     message: "The weight of “{title}” has to be a whole number from 1 to {scores.max_weight}. For 0.25, write 25, and scale the others to match.",
   }
 
-  full_marks = read_full_marks(row.cell(2)) else fail Problem {
+  full_marks = read_full_marks(row.cell(layout.full_marks)) else fail Problem {
     message: "Full marks for “{title}” have to be a whole number from 1 to {scores.max_full_marks}.",
   }
 
@@ -127,11 +126,18 @@ fn read_criterion(row: Row, is_split_at_commas: Bool) -> Criterion fails Problem
   Criterion { title, scale: Scale { weight, full_marks }, guidance }
 }
 
-fn read_weight(text: Str) -> Weight? {
-  Weight.of(try (text.strip_suffix("%") else text).trim().to_int())
-}
+fn read_weight(text: Str) -> Weight? { Weight.of(try percent.without_final_sign(text).to_int()) }
 
 fn read_full_marks(text: Str) -> FullMarks? { FullMarks.of(try text.to_int()) }
+
+fn check_same_full_marks(criteria: [Criterion]) fails Problem {
+  least = criteria.min_by(it => it.scale.full_marks) else return
+  if criteria.first_where(it => it.scale.full_marks > least.scale.full_marks) is some(more) {
+    fail Problem {
+      message: "The weights are in percent, but “{least.title}” is out of {least.scale.full_marks} and “{more.title}” is out of {more.scale.full_marks}. An answer earns its mark times its weight, so “{more.title}” would count for more than its percent. Use the same full marks throughout, or plain multipliers with no %.",
+    }
+  }
+}
 
 // A guide to start from, in which all of these questions count the same.
 pub fn draft(headings: [Text]) -> Text {
