@@ -3,7 +3,6 @@ import page
 import storage
 import widgets/dialog
 import widgets/toasts
-import ./rules/changes
 import ./rules/competition { Competition, Move }
 import ./rules/scores { Cell, Mark }
 
@@ -73,46 +72,4 @@ pub action undo() {
   }
 
   apply(:undo)
-}
-
-pub fn correct(cell: Cell, mark: Mark) {
-  apply_and_tell(:give(cell, mark), "The mark is now {mark}.")
-}
-
-pub fn set_awards(count: Int) {
-  apply_and_tell(:set_awards(count), "The number of awards is now {count}.")
-}
-
-fn apply_and_tell(move: Move, summary: Str) {
-  before = @current?.judging.scores.standings() else return
-  apply(move)
-  notice = "{summary} {changes.describe(before, @current else return)}"
-  if @shows_names {
-    tell_while_names_show(notice)
-  } else {
-    toasts.show(notice, duration: notice_time)
-  }
-}
-
-const notice_time = 8s
-const most_notices = 3
-
-live shows_names = @current?.shows_names == true
-var notices_told = 0
-
-// A notice that may have names goes as soon as they're hidden. Only a toast with a button can be
-// taken back, and later ones don't replace that kind, so this makes room for them too.
-action tell_while_names_show(notice: Text) {
-  overlap if running
-
-  @notices_told += 1
-  (key, number) = (@id, @notices_told)
-  await race(
-    () => {
-      _ = await toasts.show_with_button(notice, "OK", duration: notice_time)
-    },
-    () => {
-      await until not @shows_names or @id != key or @notices_told >= number + most_notices
-    },
-  )
 }

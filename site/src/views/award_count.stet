@@ -1,13 +1,13 @@
 // Changes the number of awards, as when a donor adds one or a winner declines.
 import widgets/dialog
-import ../desk
+import ../notices
 import ../rules/scores { Scores }
 
 pub view AwardCount(scores: Scores, on.close) {
   var count: Int? = scores.awards
 
   fn save() {
-    desk.set_awards(@count else return)
+    notices.set_awards_and_tell(@count else return)
     on.close()
   }
 

@@ -3,7 +3,7 @@
 import fields
 import extra/data_table
 import widgets/dialog
-import ../desk
+import ../notices
 import ../rules/competition { Competition }
 import ../rules/scores { Cell }
 import ./answer { AnswerText, Guidance, MarkPicker }
@@ -102,7 +102,7 @@ view Correction(competition: Competition, cell: Cell, on.close) {
         full_marks={scores.scales[cell.question].full_marks}
         chosen={scores.mark(cell)}
         on.mark={
-          desk.correct(cell, value)
+          notices.correct_and_tell(cell, value)
           on.close()
         }
       />

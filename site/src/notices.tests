@@ -1,6 +1,6 @@
 // A notice may name someone only while the names are showing.
 import test_tabs { BrowserTab, css, open_tab, role, wait }
-import ./steps { correct, erase_competition, read, reveal_names, set_awards, start_one_award }
+import ./views/steps { correct, erase_competition, read, reveal_names, set_awards, start_one_award }
 
 with test_tabs
 

@@ -1,6 +1,10 @@
-// Says whose standing a correction has changed.
+// The wording of a notice: what the reader has just changed, and whose standing that has moved.
 import ./competition { Competition }
 import ./standing { Standing }
+
+pub fn new_mark(mark: Int) -> Text { "The mark is now {mark}." }
+
+pub fn new_awards(count: Int) -> Text { "The number of awards is now {count}." }
 
 const most_named = 3
 
@@ -10,7 +14,7 @@ table news(standing: Standing) -> Str {
   :out  => "now out"
 }
 
-pub fn describe(before: [Standing], competition: Competition) -> Text {
+pub fn new_standings(before: [Standing], competition: Competition) -> Text {
   after = competition.judging.scores.standings()
   var sentences = List<Text>()
   for arrival in [Standing.open, :safe, :out] {
