@@ -1,7 +1,6 @@
-// Moves a competition in and out of the browser as a file, and erases saved work.
+// Moves a competition in and out of the browser as a file.
 import browser
 import json
-import widgets/dialog
 import widgets/toasts
 import ./desk
 import ./rules/competition { Competition }
@@ -19,30 +18,4 @@ pub action restore(files: List<File>) {
   } else {
     toasts.show("That file isn't a backup from this page, or it has been damaged.", kind: :error)
   }
-}
-
-pub action ask_to_erase() {
-  skip if running
-
-  id = desk.id
-  is_sure = await dialog.confirm(
-    "Erase these applications and your marks?",
-    detail: "This can't be undone. To come back to them later, download a backup first.",
-    accept: "Erase",
-    is_destructive: true,
-  )
-  if is_sure { desk.erase(id) }
-}
-
-pub action ask_to_erase_unreadable() {
-  skip if running
-
-  keys = desk.unreadable
-  is_sure = await dialog.confirm(
-    "Erase the saved work that can't be read?",
-    detail: "This can't be undone. Nothing else is erased.",
-    accept: "Erase",
-    is_destructive: true,
-  )
-  if is_sure { desk.erase_unreadable(keys) }
 }

@@ -1,5 +1,5 @@
-import test_tabs { css, open_tab }
-import ./views/steps { backup_of, choose_erase, open_backup, read, shown, start }
+import test_tabs { css }
+import ./views/steps { backup_of, open_backup, read, shown, start }
 
 with test_tabs
 
@@ -13,20 +13,6 @@ test "a backup carries on from the same answer in another browser" {
 test "a backup that breaks a rule is refused" {
   laptop = open_backup(backup_of(start()).replace(`"shows_names":false`, `"shows_names":true`))
   expect laptop.has_text(css(".toasts"), "That file isn't a backup") and shown(laptop) is none
-}
-
-test "erasing asks first, and then lasts" {
-  tab = start()
-  tab.click("Marks")
-  for choice in ["Cancel", "Erase"] {
-    expect tab.is_visible("Your marks")
-    choose_erase(tab)
-    tab.click(choice)
-  }
-
-  expect open_tab("/").is_visible("Paste the answers to begin.")
-  tab.click("Try 200 sample applications")
-  expect shown(tab) is not none
 }
 
 // Ada has won one of two awards, and Ben has been picked from a tie with Cleo for the other.

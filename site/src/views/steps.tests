@@ -119,6 +119,19 @@ pub fn backup_of(tab: BrowserTab) -> Text {
   tab.downloads().last()?.text() else ""
 }
 
+// Two tabs can each begin a competition, if the first one's save is late or has failed.
+pub fn save_rival(tab: BrowserTab, key: Str, marks: Int = 0, is_sample: Bool = false) {
+  other = fill_in(guide: "Plan | 1 | 5", browser: "rival")
+  other.click(if is_sample { "Try 200 sample applications" } else { start_button })
+  for _ in 0..marks {
+    other.press("1")
+    wait(1s)
+  }
+
+  tab.store_file("competitions/{key}", backup_of(other).bytes)
+  wait(1s)
+}
+
 // The ways in which a reader can come back to a competition, which should all find it as it was.
 pub type Detour = stay | reload | backup
 

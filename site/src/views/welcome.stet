@@ -3,6 +3,7 @@ import icons { Icon }
 import uploads
 import ../backup
 import ../desk
+import ../erasing
 import ../rules/rounds
 import ../sample/sample
 import ./field { Field }
@@ -14,7 +15,7 @@ pub view Welcome() {
       <p>
         "Some work that was saved in this browser can't be read. It may hold applicants' names. If you have a backup, open it below."
       </p>
-      <button class="small" on.click={backup.ask_to_erase_unreadable()}>
+      <button class="small" on.click={erasing.ask_to_erase_unreadable()}>
         "Erase the unreadable work"
       </button>
     </div>

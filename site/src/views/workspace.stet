@@ -3,6 +3,7 @@ import icons { Icon }
 import widgets/menus
 import widgets/tabs
 import ../backup
+import ../erasing
 import ../navigation { Screen }
 import ../rules/competition { Competition }
 import ./applicants { Applicants }
@@ -33,7 +34,7 @@ pub view MoreMenu(competition: Competition) {
       "Change the number of awards"
     </menus.MenuItem>
     <menus.MenuItem on.click={backup.download(competition)}>"Download a backup"</menus.MenuItem>
-    <menus.MenuItem on.click={backup.ask_to_erase()}>"Erase and start over"</menus.MenuItem>
+    <menus.MenuItem on.click={erasing.ask_to_erase()}>"Erase and start over"</menus.MenuItem>
   </menus.Menu>
   if @is_changing_awards {
     <AwardCount scores={competition.judging.scores} on.close={@is_changing_awards = false}/>
