@@ -1,4 +1,4 @@
-// Changes the number of awards, as when a donor adds one or a winner declines.
+// Changes the number of awards, as when a donor adds one or takes one away. It withdraws nobody.
 import widgets/dialog
 import ../notices
 import ../rules/scores { Scores }

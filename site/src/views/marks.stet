@@ -8,11 +8,12 @@ import ../rules/competition { Competition }
 import ../rules/scores { Cell }
 import ./answer { AnswerText, Guidance, MarkPicker }
 
+// `applicant` and `question` are the answer's cell, and `title` is its question's.
 data Line is fields.Fields {
   applicant: Size,
-  position: Size,
+  question: Size,
   answer: Text,
-  question: Text,
+  title: Text,
   mark: Int,
   note: Text,
 }
@@ -32,9 +33,9 @@ fn line(competition: Competition, cell: Cell, first_mark: Int?) -> Line? {
   mark = try competition.judging.scores.mark(cell)
   Line {
     applicant: cell.applicant,
-    position: cell.question,
+    question: cell.question,
     answer: competition.answer(cell),
-    question: competition.questions[cell.question].title,
+    title: competition.questions[cell.question].title,
     mark,
     note: if first_mark is some(first) and first != mark { "at first {first}" } else { "" },
   }
@@ -45,12 +46,12 @@ pub view Marks(competition: Competition) {
 
   live columns = [
     data_table.column("answer", "Answer", sortable: false, cell_class: "wrap"),
-    data_table.column("question", "Question", filter: true, cell_class: "wrap", searchable: false),
+    data_table.column("title", "Question", filter: true, cell_class: "wrap", searchable: false),
     data_table.column("mark", "Mark", searchable: false),
     data_table.actions_column("Correct", width: 110),
   ]
   live rows = lines(competition)
-  live table = data_table.table(@rows, it => "{it.applicant} {it.position}", @columns)
+  live table = data_table.table(@rows, it => "{it.applicant} {it.question}", @columns)
 
   <section class="panel stack">
     <hgroup>
@@ -69,13 +70,13 @@ pub view Marks(competition: Competition) {
           "answer" => <span class="excerpt">
             if row.answer.is_empty() { "(blank)" } else { {row.answer} }
           </span>
-          "question" => <span class="question muted">{row.question}</span>
+          "title" => <span class="question muted">{row.title}</span>
           "mark" => <span class="given">
             <strong>"{row.mark}"</strong><small class="muted">" {row.note}"</small>
           </span>
           else => <button
             class="small"
-            on.click={@changing = Cell { applicant: row.applicant, question: row.position }}
+            on.click={@changing = Cell { applicant: row.applicant, question: row.question }}
           >
             "Change"
           </button>
