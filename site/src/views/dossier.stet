@@ -71,7 +71,11 @@ view Part(competition: Competition, cell: Cell, is_settled: Bool) {
     </div>
     if mark is not none or (is_settled and @is_read_anyway) {
       <AnswerText text={competition.answer(cell)}/>
-      <MarkPicker full_marks={scale.full_marks} chosen={mark} on.mark={notices.correct_and_tell(cell, value)}/>
+      <MarkPicker
+        full_marks={scale.full_marks}
+        chosen={mark}
+        on.mark={notices.correct_and_tell(cell, value)}
+      />
     } else if is_settled {
       <div><button class="small" on.click={@is_read_anyway = true}>"Read it anyway"</button></div>
     }

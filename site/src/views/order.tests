@@ -1,5 +1,7 @@
 import test_tabs { BrowserTab, css, open_tab, role, wait }
-import ./steps { Detour, backup_of, correct, open_backup, read, shown, start_one_award, take_detour }
+import ./steps {
+  Detour, backup_of, correct, open_backup, read, shown, start_one_award, take_detour,
+}
 
 with test_tabs
 

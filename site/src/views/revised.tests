@@ -1,5 +1,8 @@
 import test_tabs { BrowserTab, css, open_tab, role, wait }
-import ./steps { Detour, contender, correct, download, open_backup, pick, pick_and_reveal, read, set_awards, start_one_award, take_detour, three_marked }
+import ./steps {
+  Detour, contender, correct, download, open_backup, pick, pick_and_reveal, read, set_awards,
+  start_one_award, take_detour, three_marked,
+}
 
 with test_tabs
 

@@ -16,11 +16,24 @@ import ./order { OrderFields }
 const answers_example = "Name, Need, Plans\nAda Lee, My rent has doubled…, I will study law…\nBen Osei, I support my sister…, I hope to teach…"
 const guide_example = "Question | Weight | Out of | What to look for\nNeed | 3 | 5 | A specific gap in funding\nPlans | 1 | 5 | A definite course"
 
+type Pasted = blank | unreadable(Text) | sheet(Answers)
+
+fn read_answers(text: Str) -> Pasted {
+  if text.is_blank() { return :blank }
+  :sheet(answers.read(text) catch e { return :unreadable(e.message) })
+}
+
 type Review = unfinished(Text) | problem(Text) | ready(Matched)
 
-fn review(answers_text: Str, ticked: [Size], guide_text: Str, awards: Int?) -> Review {
-  if answers_text.is_blank() { return :unfinished("Paste the answers to begin.") }
-  sheet = answers.read(answers_text) catch e { return :problem("In the answers: {e.message}") }
+fn review(pasted: Pasted, ticked: [Size], guide_text: Str, awards: Int?) -> Review {
+  match pasted {
+    :blank => :unfinished("Paste the answers to begin.")
+    :unreadable(message) => :problem("In the answers: {message}")
+    :sheet(sheet) => review_sheet(sheet, ticked, guide_text, awards)
+  }
+}
+
+fn review_sheet(sheet: Answers, ticked: [Size], guide_text: Str, awards: Int?) -> Review {
   if ticked.is_empty() { return :unfinished(answers.nothing_ticked) }
   if guide_text.is_blank() {
     return :unfinished(
@@ -33,43 +46,45 @@ fn review(answers_text: Str, ticked: [Size], guide_text: Str, awards: Int?) -> R
   :ready(sheet.match_to(criteria, ticked, count) catch e { return :problem(e.message) })
 }
 
-fn readable(answers_text: Str) -> Answers? {
-  answers.read(answers_text) catch _ { return none }
+// What's entered in the form, and what it starts with.
+data Form {
+  answers_text: Text = "",
+  name_ticks: Ticks = Ticks([]),
+  guide_text: Text = "",
+  awards: Int? = 10,
+  order: Order = :whole_rounds,
+  batch_size: BatchSize? = usual_size,
 }
 
-const usual_awards = 10
-
-// These outlast the form, which gives way to the sample, a backup or another tab's competition.
-var answers_text = ""
-var name_ticks = Ticks([])
-var guide_text = ""
-var awards: Int? = usual_awards
-var reading_order = Order.whole_rounds
-var batch_size: BatchSize? = usual_size
+// This outlasts its view, which gives way to the sample, a backup or another tab's competition.
+var form = Form {}
 
 task guard_the_form {
-  run while not (@answers_text.is_blank() and @guide_text.is_blank())
+  run while not (@form.answers_text.is_blank() and @form.guide_text.is_blank())
 
   await router.ask_before_leaving("Leave, and lose the answers and the guide that you've entered?")
 }
 
 pub view Setup() {
-  live reviewed = review(@answers_text, @name_ticks.columns, @guide_text, @awards)
-  live sheet = readable(@answers_text)
-  live questions = @sheet?.likely_questions(@name_ticks.columns) else []
+  live pasted = read_answers(@form.answers_text)
+  live reviewed = review(@pasted, @form.name_ticks.columns, @form.guide_text, @form.awards)
+  live questions = if @pasted is :sheet(sheet) {
+    sheet.likely_questions(@form.name_ticks.columns)
+  } else {
+    []
+  }
 
   // A sheet can't be read while a row is half typed, and that leaves the ticks alone.
   fn set_answers(text: Str) {
-    @answers_text = text
-    if @sheet is some(sheet) { @name_ticks.follow(sheet.headings) }
+    @form.answers_text = text
+    if @pasted is :sheet(sheet) { @form.name_ticks.follow(sheet.headings) }
   }
 
   fn start() {
     :ready(matched) = @reviewed else return
-    choice = Choice { order: @reading_order, size: @batch_size else return }
+    choice = Choice { order: @form.order, size: @form.batch_size else return }
     desk.begin(Competition(matched.plan, desk.new_seed(), choice: choice))
-    (@answers_text, @name_ticks, @guide_text, @awards) = ("", Ticks([]), "", usual_awards)
-    (@reading_order, @batch_size) = (:whole_rounds, usual_size)
+    @form = Form {}
   }
 
   // Nothing submits this form, or Enter in any of its fields would start the reading.
@@ -78,43 +93,39 @@ pub view Setup() {
       number={1}
       label="Answers"
       example={answers_example}
-      text={@answers_text}
+      text={@form.answers_text}
       on.change={set_answers(value)}
     >
       view hint() {
         "Copy them from your spreadsheet, with a row of headings and then a row for each applicant."
       }
-      if @sheet is some(sheet) {
-        <NameColumns sheet={sheet} name_ticks={edit @name_ticks}/>
+      if @pasted is :sheet(sheet) {
+        <NameColumns sheet={sheet} name_ticks={edit @form.name_ticks}/>
       }
     </PasteBox>
     <PasteBox
       number={2}
       label="Scoring guide"
       example={guide_example}
-      text={@guide_text}
-      on.change={@guide_text = value}
+      text={@form.guide_text}
+      on.change={@form.guide_text = value}
     >
       view hint() {
         "Give each question's heading, its weight and its full marks. An answer earns its mark times the weight."
       }
-      if @guide_text.is_blank() and not @questions.is_empty() {
-        <button type="button" class="small" on.click={@guide_text = guide.draft(@questions)}>
+      if @form.guide_text.is_blank() and not @questions.is_empty() {
+        <button type="button" class="small" on.click={@form.guide_text = guide.draft(@questions)}>
           <Icon name={icons.pencil_line}/>"Draft it from the headings"
         </button>
       }
     </PasteBox>
     <div class="choice panel">
-      <OrderFields
-        order={@reading_order}
-        size={edit @batch_size}
-        on.order={@reading_order = value}
-      />
+      <OrderFields order={@form.order} size={edit @form.batch_size} on.order={@form.order = value}/>
     </div>
     <div class="last panel">
       <label>
         <span class="step" data-number="3">"Awards"</span>
-        <input inputmode="numeric" value={edit @awards}/>
+        <input inputmode="numeric" value={edit @form.awards}/>
       </label>
       <div class="review" role="status">
         match @reviewed {
@@ -126,7 +137,7 @@ pub view Setup() {
       <button
         type="button"
         class="primary"
-        disabled={@reviewed is not :ready(_) or @batch_size is none}
+        disabled={@reviewed is not :ready(_) or @form.batch_size is none}
         on.click={start()}
       >
         "Hide the names and start"
