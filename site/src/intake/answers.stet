@@ -51,41 +51,31 @@ fn is_among(heading: Str, others: [Text]) -> Bool {
   others.any(other => sheet.is_same_heading(other, heading))
 }
 
-fn Answers.columns_where(self, is_wanted: fn(Str) -> Bool) -> List<Size> {
+// The columns that pass this test, in the sheet's order.
+fn Answers.columns_where(self, is_wanted: fn(Size) -> Bool) -> List<Size> {
   var found = List<Size>()
-  for column, heading in @headings {
-    if is_wanted(heading) { found.push(column) }
+  for column in 0..@headings.size {
+    if is_wanted(column) { found.push(column) }
   }
 
   found
 }
 
-// The ticked columns, in the sheet's order.
 fn Answers.name_columns(self, ticked: [Size]) -> List<Size> {
   claim result == range_list(0, @headings.size).filter(column => ticked.has(column))
 
-  var found = List<Size>()
-  for column in 0..@headings.size {
-    if ticked.has(column) { found.push(column) }
-  }
-
-  found
+  @columns_where(column => ticked.has(column))
 }
 
-fn Answers.is_other(self, column: Size, names: [Size], scored: [Size]) -> Bool {
+fn Answers.holds_details(self, column: Size, names: [Size], scored: [Size]) -> Bool {
   not @headings[column].is_empty() and not names.has(column) and not scored.has(column)
 }
 
-// The columns that have a heading, and are neither the name's nor scored, in the sheet's order.
-fn Answers.other_columns(self, names: [Size], scored: [Size]) -> List<Size> {
-  claim result == range_list(0, @headings.size).filter(column => @is_other(column, names, scored))
+fn Answers.detail_columns(self, names: [Size], scored: [Size]) -> List<Size> {
+  claim result
+    == range_list(0, @headings.size).filter(column => @holds_details(column, names, scored))
 
-  var found = List<Size>()
-  for column in 0..@headings.size {
-    if @is_other(column, names, scored) { found.push(column) }
-  }
-
-  found
+  @columns_where(column => @holds_details(column, names, scored))
 }
 
 fn Answers.name_headings(self, ticked: [Size]) -> List<Text> {
@@ -124,7 +114,8 @@ spec fn Answers.can_score(self, title: Str, ticked: [Size]) -> Bool {
   @headed(title) is [column] and not ticked.has(column)
 }
 
-// A detail's column has a heading, and is neither ticked nor in the guide.
+// A detail's column has a heading, and is neither ticked nor in the guide. This goes by the guide's
+// titles, and stays apart from `holds_details`, which it checks.
 spec fn Answers.is_detail(self, column: Int, criteria: [Criterion], ticked: [Size]) -> Bool {
   not @headings[column].is_empty() and not ticked.has(column) and every criterion in criteria {
     not sheet.is_same_heading(@headings[column], criterion.title)
@@ -136,7 +127,7 @@ fn Answers.column_for(self, title: Str, ticked: [Size]) -> Size fails Problem {
   claim if succeeds { @headed(title) == [result] }
   claim succeeds == @can_score(title, ticked)
 
-  columns = @columns_where(heading => sheet.is_same_heading(heading, title))
+  columns = @columns_where(column => sheet.is_same_heading(@headings[column], title))
   if columns.any(column => ticked.has(column)) {
     fail Problem {
       message: "“{title}” can't be scored, since it's ticked as the applicant's name. Take it out of the guide, or untick it.",
@@ -218,15 +209,17 @@ pub fn Answers.match_to(self, criteria: [Criterion], ticked: [Size], awards: Int
     }
   }
 
-  // The details are exactly the other headed cells of that same row, each under its own heading.
-  spec others = range_list(0, @headings.size).filter(column => @is_detail(column, criteria, ticked))
+  // The details are exactly that same row's cells in the details' columns, each under its own
+  // heading.
+  spec expected_details =
+    range_list(0, @headings.size).filter(column => @is_detail(column, criteria, ticked))
   claim if succeeds {
-    result.plan.detail_headings == others.map(column => @headings[column])
+    result.plan.detail_headings == expected_details.map(column => @headings[column])
   }
 
   claim if succeeds {
     every at, row in @rows {
-      result.plan.applications[at].details == others.map(column => row.cell(column))
+      result.plan.applications[at].details == expected_details.map(column => row.cell(column))
     }
   }
 
@@ -241,31 +234,31 @@ pub fn Answers.match_to(self, criteria: [Criterion], ticked: [Size], awards: Int
     fail Problem { message: "There's an award for every applicant, so there's nothing to score." }
   }
 
-  kept = @other_columns(names, scored)
+  details = @detail_columns(names, scored)
   prove every column in 0..@headings.size {
-    @is_other(column, names, scored) == @is_detail(column, criteria, ticked)
+    @holds_details(column, names, scored) == @is_detail(column, criteria, ticked)
   }
 
-  prove kept == others
+  prove details == expected_details
   plan = Plan {
     questions: criteria.map(it => Question { title: it.title, guidance: it.guidance }),
     scales: criteria.map(it => it.scale),
-    applications: @rows.map(row => application(row, names, scored, kept)),
+    applications: @rows.map(row => application(row, names, scored, details)),
     awards,
-    detail_headings: kept.map(column => @headings[column]),
+    detail_headings: details.map(column => @headings[column]),
   }
 
   Matched { plan, names_from: @name_headings(ticked) }
 }
 
-fn application(row: Row, names: [Size], scored: [Size], kept: [Size]) -> Application {
+fn application(row: Row, names: [Size], scored: [Size], details: [Size]) -> Application {
   claim result.person.name
     == names.map(column => row.cell(column)).filter(cell => not cell.is_empty()).join(" ")
-  claim result.details == kept.map(column => row.cell(column))
+  claim result.details == details.map(column => row.cell(column))
 
   Application {
     person: person_in(row, names),
     answers: scored.map(column => row.cell(column)),
-    details: kept.map(column => row.cell(column)),
+    details: details.map(column => row.cell(column)),
   }
 }
