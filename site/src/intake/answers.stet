@@ -155,10 +155,6 @@ pub data Matched { plan: Plan, names_from: List<Text> }
 // `ticked` has the columns that hold the applicant's name, in any order.
 pub fn Answers.match_to(self, criteria: [Criterion], ticked: [Size], awards: Int) -> Matched
     fails Problem {
-  claim if succeeds { 1 <= result.plan.awards < result.plan.applications.size }
-  claim if succeeds { result.plan.applications.size == @rows.size }
-  claim if ticked.is_empty() { fails }
-
   // A sheet is refused only for want of a name, of one column for a question, or of a contest.
   spec has_name = any column in ticked { column < @headings.size }
   spec has_questions = every criterion in criteria { @can_score(criterion.title, ticked) }
@@ -176,7 +172,9 @@ pub fn Answers.match_to(self, criteria: [Criterion], ticked: [Size], awards: Int
       }
   }
 
-  // Each application has its row's number, and for each question the cell under that heading.
+  // Each row is one application, with its number, and for each question the cell under that
+  // heading.
+  claim if succeeds { result.plan.applications.size == @rows.size }
   claim if succeeds {
     every at, row in @rows {
       result.plan.applications[at].person.row == row.number
@@ -200,7 +198,8 @@ pub fn Answers.match_to(self, criteria: [Criterion], ticked: [Size], awards: Int
     }
   }
 
-  // Each answer to mark is from that same row, and from a column that isn't ticked.
+  // The harm to rule out is a name that's given to the reader to mark. The claims above do that
+  // only if `can_score` and `headed` are right, so this one uses neither.
   claim if succeeds {
     every at, row in @rows {
       every answer in result.plan.applications[at].answers {
@@ -224,6 +223,7 @@ pub fn Answers.match_to(self, criteria: [Criterion], ticked: [Size], awards: Int
   }
 
   names = @name_columns(ticked)
+  prove every column in ticked { names.has(column) == (column < @headings.size) }
   if names.is_empty() { fail Problem { message: nothing_ticked } }
   scored = @scored_columns(criteria, ticked)
   if awards < 1 {

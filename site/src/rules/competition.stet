@@ -110,7 +110,6 @@ pub type Move =
 
 // A move that unsettles the awards hides the names again.
 pub fn Competition.apply(edit self, move: Move) {
-  claim if @shows_names { old @shows_names or move == :show_names }
   claim @shows_names == match move {
     :show_names => @judging.stage() == :decided
     :hide_names => false

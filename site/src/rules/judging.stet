@@ -48,13 +48,6 @@ pub fn Judging.stage(self) -> Stage {
 
 // Gives or corrects a mark. One that's off the question's scale is ignored.
 pub fn Judging.give(edit self, cell: Cell, mark: Mark) {
-  claim has_only_changed(old @scores, @scores, cell)
-  claim if (old @scores).allows(cell, mark) {
-    @scores.mark(cell) == mark
-  } else {
-    identical(self, old self)
-  }
-
   claim has_given(old self, self, cell, mark)
 
   if not @scores.allows(cell, mark) or @scores.mark(cell) == mark { return }
@@ -74,12 +67,6 @@ pub spec fn has_given(before: Judging, after: Judging, cell: Cell, mark: Mark) -
 
 // Takes back the latest mark or correction.
 pub fn Judging.undo(edit self) {
-  claim if (old @history).last() is some(entry) {
-    has_only_changed(old @scores, @scores, entry.cell) and @scores.mark(entry.cell) == entry.before
-  } else {
-    identical(self, old self)
-  }
-
   claim has_undone(old self, self)
 
   entry = @history.pop() else return
@@ -170,8 +157,6 @@ fn Judging.set(edit self, cell: Cell, mark: Mark?) {
 
 // A number that leaves nothing to decide is ignored. Any other moves the cutoff, so the picks go.
 pub fn Judging.set_awards(edit self, awards: Int) {
-  claim @scores.marks == (old @scores).marks and @scores.scales == (old @scores).scales
-  claim if 1 <= awards < @scores.marks.size { @scores.awards == awards }
   claim has_set_awards(old self, self, awards)
 
   if awards == @scores.awards or not (1 <= awards < @scores.marks.size) { return }
